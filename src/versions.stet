@@ -1,0 +1,83 @@
+// Version numbers, and the ranges of them that a release supports.
+
+// Numbers joined by dots. Trailing zeros don't count, so 2, 2.0 and 2.0.0 are the same version.
+pub type Version {
+  pub readonly text: Text,       // as the user wrote it
+  pub readonly rank: List<Int>,  // the numbers without trailing zeros, which is what's compared
+}
+
+fn parse_numbers(text: Str) -> List<Int>? {
+  var numbers = List<Int>()
+  for part in text.split('.') { numbers.push(try Int.of(try part.to_u64())) }
+  numbers
+}
+
+fn version_of(text: Str, take numbers: List<Int>) -> Version {
+  while numbers.last() is some(0) { _ = numbers.pop() }
+  Version { text, rank: numbers }
+}
+
+pub fn parse_version(text: Str) -> Version? { version_of(text, try parse_numbers(text)) }
+
+// A sign comes before any that it begins with, so that the first match is the right one.
+table Comparison | sign: Str {
+  at_least       | ">="
+  at_most        | "<="
+  above          | ">"
+  below          | "<"
+  exactly        | "="
+}
+
+type Condition =
+  | compared(Comparison, Version)
+  | begins_with(List<Int>)  // 1.4.x, or with no numbers, *
+
+fn Condition.admits(self, version: Version) -> Bool {
+  match self {
+    :compared(:at_least, bound) => version.rank >= bound.rank
+    :compared(:at_most, bound) => version.rank <= bound.rank
+    :compared(:above, bound) => version.rank > bound.rank
+    :compared(:below, bound) => version.rank < bound.rank
+    :compared(:exactly, bound) => version.rank == bound.rank
+    :begins_with(numbers) => every at, number in numbers { (version.rank.get(at) else 0) == number }
+  }
+}
+
+fn parse_condition(word: Str) -> Condition? {
+  if word == "*" { return :begins_with([]) }
+  if word.strip_suffix(".x") is some(series) { return :begins_with(try parse_numbers(series)) }
+  for comparison in Comparison.all {
+    if word.strip_prefix(comparison.sign) is some(bound) {
+      return :compared(comparison, try parse_version(bound))
+    }
+  }
+
+  :compared(:exactly, try parse_version(word))
+}
+
+// A version is in a range if it meets all the conditions of one alternative.
+pub type VersionRange { pub readonly text: Text, alternatives: List<List<Condition>> }
+
+pub fn VersionRange.admits(self, version: Version) -> Bool {
+  @alternatives.any(conditions => conditions.all(condition => condition.admits(version)))
+}
+
+// Reads a range such as ">=1.2 <3 || 4.x".
+pub fn parse_range(text: Str) -> VersionRange? {
+  var alternatives = List<List<Condition>>()
+  for alternative in text.split_text("||") {
+    var conditions = List<Condition>()
+    for word in alternative.words() { conditions.push(try parse_condition(word)) }
+    if conditions.is_empty() { return none }
+
+    // Whoever writes "1.0 2.0" means either of them, and would get a range that admits neither.
+    if conditions.size > 1 and not conditions.all(is_bound) { return none }
+    alternatives.push(conditions)
+  }
+
+  VersionRange { text: text.words().list().join(" "), alternatives }
+}
+
+fn is_bound(condition: Condition) -> Bool {
+  condition is :compared(comparison, _) and comparison != :exactly
+}
