@@ -1,0 +1,132 @@
+// Reads the file that describes a rollout. README.md gives its format.
+import ./fleets { Call, Fleet, Release, Service }
+import ./versions { Version }
+
+pub data Mistake { line: Int, message: Text }
+
+// A line that has something on it besides a comment.
+type Line { number: Int, words: List<Text> }
+
+fn Line.mistake(self, take message: Text) -> Mistake { Mistake { line: @number, message } }
+
+fn Line.version(self, word: Str) -> Version {
+  versions.parse_version(word) else fail @mistake("'{word}' isn't a version such as 2 or 1.4.0")
+}
+
+fn split_lines(file: [u8]) -> List<Line> {
+  var lines = List<Line>(), number = 0
+  for bytes in (file.strip_prefix("\u{feff}") else file).split('\n') {
+    number += 1
+    text = bytes.utf8() else fail Mistake { line: number, message: "this line isn't UTF-8" }
+
+    // An editor may show a lone CR as a line break, and a comment would then hide the next line.
+    if text.trim_end().has('\r') {
+      fail Mistake { line: number, message: "lines have to end with LF or CR LF" }
+    }
+
+    words = text.cut('#').0.words().map(word => copy word)
+    if not words.is_empty() { lines.push(Line { number, words }) }
+  }
+
+  lines
+}
+
+type Heading { name: Text, current: Version, target: Version }
+
+fn read_heading(line: Line) -> Heading {
+  heading = match line.words {
+    ["service", name, "from", current, "to", target] => Heading {
+      name,
+      current: line.version(current),
+      target: line.version(target),
+    }
+    ["service", name, "at", current] => Heading {
+      name,
+      current: line.version(current),
+      target: line.version(current),
+    }
+    else => fail line.mistake(
+      "expected 'service NAME from VERSION to VERSION' or 'service NAME at VERSION'"
+    )
+  }
+
+  if not heading.name.bytes.all(c => c.is_letter() or c.is_digit() or "-_./".has(c)) {
+    fail line.mistake("a service's name may only have ASCII letters, digits and - _ . /")
+  }
+
+  if heading.target.rank < heading.current.rank {
+    fail line.mistake("the target is older than the current version, and only upgrades are planned")
+  }
+
+  heading
+}
+
+fn read_call(line: Line, positions: Map<Text, Int>) -> Call {
+  ["calls", name, _, ..] = line.words else fail line.mistake("expected 'calls SERVICE RANGE'")
+  service = positions.get(name) else fail line.mistake("there's no service named '{name}'")
+  text = line.words[2..].join(" ")
+  range = versions.parse_range(text) else fail line.mistake(
+    "'{text}' isn't a range such as '1.4', '1.x', '>=1.2 <3' or '1.x || 3.x'"
+  )
+
+  Call { service, range }
+}
+
+fn read_releases(lines: [Line], positions: Map<Text, Int>) -> List<Release> {
+  var releases = List<Release>()
+  for line in lines {
+    match line.words {
+      ["release", word] => {
+        version = line.version(word)
+        if releases.any(listed => listed.version.rank == version.rank) {
+          fail line.mistake("release {word} is listed twice")
+        }
+
+        releases.push(Release { version, calls: [] })
+      }
+      ["calls", ..] => {
+        call = read_call(line, positions)
+        edit release = releases.last() else fail line.mistake("'calls' has to follow a 'release'")
+        if release.calls.any(listed => listed.service == call.service) {
+          fail line.mistake("this release already has a range for {line.words[1]}")
+        }
+
+        release.calls.push(call)
+      }
+      else => fail line.mistake("expected 'release VERSION', 'calls SERVICE RANGE' or a 'service'")
+    }
+  }
+
+  releases.sorted_by(release => release.version.rank[..])
+}
+
+// Reads a heading and the lines below it. Releases outside the rollout are checked and left out.
+fn read_service(lines: [Line], positions: Map<Text, Int>) -> Service {
+  heading = read_heading(lines[0])
+  releases = read_releases(lines[1..], positions)
+  first = find_release(releases, heading.current, lines[0])
+  last = find_release(releases, heading.target, lines[0])
+  Service { name: heading.name, releases: releases[first..last + 1] }
+}
+
+fn find_release(releases: [Release], version: Version, heading: Line) -> Int {
+  releases.find_where(release => release.version.rank == version.rank)
+    else fail heading.mistake("this service has no 'release {version.text}'")
+}
+
+pub fn parse(file: [u8]) -> Fleet {
+  // A call may name a service that comes later, so the names are gathered first.
+  var sections = List<List<Line>>(), positions = Map<Text, Int>()
+  for line in split_lines(file) {
+    if line.words[0] == "service" or sections.is_empty() {
+      name = read_heading(line).name
+      if positions.has(name) { fail line.mistake("service {name} is listed twice") }
+      positions[name] = sections.size
+      sections.push([])
+    }
+
+    sections[sections.size - 1].push(line)
+  }
+
+  Fleet { services: sections.map(lines => read_service(lines, positions)) }
+}

@@ -1,0 +1,25 @@
+// The services of a rollout, their releases, and the upgrades between those.
+import ./versions { Version, VersionRange }
+
+// A service is known by its position in `services`.
+pub data Fleet { services: List<Service> }
+
+// The releases go from the current one to the target, and each is known by its position.
+pub data Service { name: Text, releases: List<Release> }
+
+pub data Release { version: Version, calls: List<Call> }
+pub data Call { service: Int, range: VersionRange }
+
+// One release of one service.
+pub data Pin { service: Int, release: Int }
+
+pub data Upgrade { service: Int, from: Int, to: Int }
+
+pub fn Fleet.release(self, pin: Pin) -> edit Release {
+  @services[pin.service].releases[pin.release]
+}
+
+pub fn Fleet.target(self, service: Int) -> Int { @services[service].releases.size - 1 }
+
+pub fn Upgrade.before(self) -> Pin { Pin { service: @service, release: @from } }
+pub fn Upgrade.after(self) -> Pin { Pin { service: @service, release: @to } }
