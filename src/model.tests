@@ -1,0 +1,92 @@
+// A slow and obvious model of the spec, which shares no code with the program.
+import random
+
+// Service n is named "sn", and its release r has the version r + 1. For each release, `services`
+// has the releases that it accepts of each service that it calls.
+pub data World { services: List<List<Map<Int, List<Int>>>> }
+
+// A service, and the release that it moves to.
+pub type Move = (Int, Int)
+
+// Ranges can have holes, narrow again and be on the service itself. The current versions are always
+// supported, and so are the targets.
+pub fn random_world(seed: Int, max_services: Int = 5, max_releases: Int = 4) -> World {
+  var rng = random.new(seed), world = World { services: [] }
+  sizes = List.filled_by(rng.between(1, max_services), _ => rng.between(1, max_releases))
+  density = (0.5 + 3.0 * rng.float()) / F64(sizes.size)
+  tolerance = 0.2 + 0.7 * rng.float()
+  for caller, size in sizes {
+    var releases = List.filled_by(size, _ => Map<Int, List<Int>>())
+    for callee, callee_size in sizes {
+      if not rng.chance(if callee == caller { density / 5.0 } else { density }) { continue }
+      for release in 0..size {
+        var accepted = List<Int>()
+        for other in 0..callee_size {
+          is_end = release + other == 0 or (release == size - 1 and other == callee_size - 1)
+          if is_end or rng.chance(tolerance) { accepted.push(other) }
+        }
+
+        if rng.chance(0.9) { releases[release][callee] = accepted }
+      }
+    }
+
+    world.services.push(releases)
+  }
+
+  world
+}
+
+pub fn World.file(self) -> Text {
+  var file = ""
+  for service, releases in @services {
+    file.add("service s{service} from 1 to {releases.size}\n")
+    for release, calls in releases {
+      file.add("release {release + 1}\n")
+      for callee, accepted in calls {
+        range = if accepted.is_empty() { "99" } else { accepted.map(r => "{r + 1}").join(" || ") }
+        file.add("calls s{callee} {range}\n")
+      }
+    }
+  }
+
+  file
+}
+
+fn World.all_work_together(self, live: [Move]) -> Bool {
+  live.all(((caller, calling)) => live.all(((callee, called)) => {
+    accepted = @services[caller][calling].get(callee) else return true
+    accepted.has(called)
+  }))
+}
+
+fn World.start(self) -> List<Move> { List.filled_by(@services.size, service => (service, 0)) }
+
+fn World.is_done(self, state: [Move]) -> Bool {
+  state.all(((service, release)) => release == @services[service].size - 1)
+}
+
+fn World.after(self, state: [Move], move: Move) -> List<Move>? {
+  if move.1 <= state[move.0].1 or not @all_work_together(state + [move]) { return none }
+  state.map(pin => if pin.0 == move.0 { move } else { pin })
+}
+
+pub fn World.is_safe(self, order: [Move]) -> Bool {
+  var state = @start()
+  for move in order { state = @after(state, move) else return false }
+  @is_done(state)
+}
+
+// Visits every state that can be reached.
+pub fn World.has_safe_order(self) -> Bool {
+  var pending: List<List<Move>> = [@start()], seen = Set<List<Move>>()
+  while pending.pop() is some(state) {
+    if @is_done(state) { return true }
+    for service, releases in @services {
+      for release in 0..releases.size {
+        if @after(state, (service, release)) is some(next) and seen.add(next) { pending.push(next) }
+      }
+    }
+  }
+
+  false
+}

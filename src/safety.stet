@@ -1,0 +1,124 @@
+// What it means for an order of upgrades to be safe, and a check that's proved to enforce it.
+import ./fleets { Fleet, Pin, Upgrade }
+
+pub spec fn is_listed(fleet: Fleet, service: Int, release: Int) -> Bool {
+  0 <= service < fleet.services.size and 0 <= release < fleet.services[service].releases.size
+}
+
+// If this release of the caller calls the callee, its range admits that release of the callee.
+pub spec fn may_call(fleet: Fleet, caller: Int, calling: Int, callee: Int, called: Int) -> Bool {
+  is_listed(fleet, caller, calling)
+    and is_listed(fleet, callee, called)
+    and every call in fleet.services[caller].releases[calling].calls {
+      if call.service == callee {
+        call.range.admits(fleet.services[callee].releases[called].version)
+      }
+    }
+}
+
+// The release that a service runs once the first `done` upgrades are over.
+pub spec fn running(order: [Upgrade], done: Int, service: Int) -> Int {
+  if done <= 0 or done > order.size { return 0 }
+  if order[done - 1].service == service {
+    order[done - 1].to
+  } else {
+    running(order, done - 1, service)
+  }
+}
+
+// Whether a release has live copies during the upgrade after the first `done`, or at the very end.
+pub spec fn is_live(order: [Upgrade], done: Int, service: Int, release: Int) -> Bool {
+  release == running(order, done, service)
+    or (0 <= done < order.size and order[done].service == service and order[done].to == release)
+}
+
+// Rule 1 of NOTES.md, at one point in the order.
+pub spec fn is_supported_at(fleet: Fleet, order: [Upgrade], done: Int) -> Bool {
+  every caller in 0..fleet.services.size {
+    every callee in 0..fleet.services.size {
+      every calling: Int {
+        every called: Int {
+          if is_live(order, done, caller, calling) and is_live(order, done, callee, called) {
+            may_call(fleet, caller, calling, callee, called)
+          }
+        }
+      }
+    }
+  }
+}
+
+pub spec fn moves_forward_at(fleet: Fleet, order: [Upgrade], done: Int) -> Bool {
+  0 <= done < order.size
+    and is_listed(fleet, order[done].service, order[done].to)
+    and order[done].from == running(order, done, order[done].service)
+    and order[done].from < order[done].to
+}
+
+// Rules 1 and 2 of NOTES.md.
+pub spec fn is_safe(fleet: Fleet, order: [Upgrade]) -> Bool {
+  (every done in 0..order.size + 1 { is_supported_at(fleet, order, done) })
+    and (every done in 0..order.size { moves_forward_at(fleet, order, done) })
+    and every service in 0..fleet.services.size {
+      running(order, order.size, service) == fleet.services[service].releases.size - 1
+    }
+}
+
+// Whether one release works with another, which it does if it never calls that service.
+pub fn accepts(fleet: Fleet, caller: Pin, callee: Pin) -> Bool {
+  claim result == may_call(fleet, caller.service, caller.release, callee.service, callee.release)
+
+  version = fleet.release(callee).version
+  fleet.release(caller).calls
+    .all(call => call.service != callee.service or call.range.admits(version))
+}
+
+// A state has the release that each service runs.
+spec fn is_state(fleet: Fleet, state: [Int]) -> Bool {
+  state.size == fleet.services.size
+    and every service in 0..state.size { is_listed(fleet, service, state[service]) }
+}
+
+spec fn is_supported(fleet: Fleet, state: [Int]) -> Bool {
+  every caller in 0..state.size {
+    every callee in 0..state.size {
+      may_call(fleet, caller, state[caller], callee, state[callee])
+    }
+  }
+}
+
+fn check_state(fleet: Fleet, state: [Int]) -> Bool {
+  proved require is_state(fleet, state)
+  claim if result { is_supported(fleet, state) }
+
+  every caller in 0..state.size {
+    fleet.services[caller].releases[state[caller]].calls.all(call => {
+      call.range.admits(fleet.services[call.service].releases[state[call.service]].version)
+    })
+  }
+}
+
+pub fn check_order(fleet: Fleet, order: [Upgrade]) -> Bool {
+  claim if result { is_safe(fleet, order) }
+
+  var state = List.filled(fleet.services.size, 0)
+  if fleet.services.any(service => service.releases.is_empty()) { return false }
+  if not check_state(fleet, state) { return false }
+  for done, upgrade in order {
+    invariant is_state(fleet, state) and is_supported(fleet, state)
+    invariant every service in 0..state.size { state[service] == running(order, done, service) }
+    invariant every earlier in 0..done { is_supported_at(fleet, order, earlier) }
+    invariant every earlier in 0..done { moves_forward_at(fleet, order, earlier) }
+
+    if state.get(upgrade.service) != upgrade.from { return false }
+    if not upgrade.from < upgrade.to <= fleet.target(upgrade.service) { return false }
+
+    // The states on either side cover the mixed period, except for calls between old and new
+    // copies.
+    state[upgrade.service] = upgrade.to
+    if not check_state(fleet, state) { return false }
+    if not accepts(fleet, upgrade.before(), upgrade.after()) { return false }
+    if not accepts(fleet, upgrade.after(), upgrade.before()) { return false }
+  }
+
+  every service in 0..state.size { state[service] == fleet.target(service) }
+}
