@@ -21,5 +21,9 @@ pub fn Fleet.release(self, pin: Pin) -> edit Release {
 
 pub fn Fleet.target(self, service: Int) -> Int { @services[service].releases.size - 1 }
 
+pub fn Fleet.pins(self, service: Int) -> List<Pin> {
+  List.filled_by(@services[service].releases.size, release => Pin { service, release })
+}
+
 pub fn Upgrade.before(self) -> Pin { Pin { service: @service, release: @from } }
 pub fn Upgrade.after(self) -> Pin { Pin { service: @service, release: @to } }

@@ -1,0 +1,62 @@
+import ./fleet_file
+import ./model
+import ./safety
+
+// Searches the whole fleet, and expects the answer to pass its check.
+fn outcome_of(file: Str) -> Outcome {
+  fleet = fleet_file.parse(file)
+  table = Clashes(fleet)
+  outcome = find_order(table, table.services())
+  match outcome {
+    :found(order) => expect safety.check_order(fleet, order)
+    :impossible(ends) => expect dead_ends.check_impossible(fleet, ends)
+  }
+
+  outcome
+}
+
+test "an order is found whenever the model has one" {
+  var found_count = 0
+  for seed in 0..3000 {
+    world = model.random_world(seed)
+    match outcome_of(world.file()) {
+      :found(order) => {
+        expect world.is_safe(order.map(upgrade => (upgrade.service, upgrade.to)))
+        found_count += 1
+      }
+      :impossible(_) => expect not world.has_safe_order()
+    }
+  }
+
+  expect 600 < found_count < 2700
+}
+
+// web can go to its target at once, but it would then rule out the stop that db has to make.
+fn trap(n: Int) -> Text {
+  """
+    service web{n} from 1 to 2
+      release 1
+      release 2
+        calls db{n} 1 || 3
+    service db{n} from 1 to 3
+      release 1
+      release 2
+      release 3
+        calls db{n} >=2
+
+    """
+}
+
+test "upgrades that block others are undone, without trying every combination" {
+  expect outcome_of(List.filled_by(60, trap).join("")) is :found(order) and order.size == 180
+}
+
+test "a stuck ring is one dead end, however many patch releases could be tried" {
+  var file = ""
+  for n in 0..40 {
+    file.add("service s{n} from 1 to 2\nrelease 1\nrelease 1.1\nrelease 1.2\nrelease 2\n")
+    file.add("calls s{(n + 1) % 40} 2\n")
+  }
+
+  expect outcome_of(file) is :impossible([_])
+}
