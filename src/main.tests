@@ -1,0 +1,66 @@
+// These tests run the real main on a simulated machine.
+import server/scenarios { CommandResult, run_command }
+
+const shop: [u8] = embed "../examples/shop.rollout"
+
+fn with_tool(scene: fn()) { scenarios.run(main, autostart: false, scene) }
+
+fn expect_report(input: [u8], exit_code: u8, stdout: Str) {
+  with_tool(() => {
+    scenarios.write_file("in", input)
+    expect run_command("in") == CommandResult { exit_code, stdout: stdout + "\n" }
+  })
+}
+
+test "prints an order with the one stop that's needed" with scenarios {
+  expect_report(shop, 0, """
+    Safe order, 4 upgrades:
+      1.  api  2.3 -> 2.5    (intermediate stop)
+      2.  web  1.8 -> 2.0
+      3.  db   14.9 -> 15.2
+      4.  api  2.5 -> 3.0
+    """)
+}
+
+test "names the calls that are unsupported at either end" with scenarios {
+  input = """
+    service web from 1 to 2
+      release 1
+        calls db <14
+      release 2
+        calls db 15.x
+    service db at 14
+      release 14
+    """
+  expect_report(input, 1, """
+    No safe order: it would begin or end in an unsupported state.
+
+    At the current versions:
+      web 1 needs db <14, not 14
+
+    At the target versions:
+      web 2 needs db 15.x, not 14
+    """)
+}
+
+test "reads standard input" with scenarios {
+  with_tool(() => {
+    expect run_command("-", input: "service db at 14\nrelease 14")
+      == CommandResult { stdout: "Nothing to upgrade: every service is at its target.\n" }
+  })
+}
+
+test "bad input exits with 2" with scenarios {
+  with_tool(() => {
+    expect run_command("x")
+      == CommandResult { exit_code: 2, stderr: "rollout: \"x\": no such file or folder\n" }
+    expect run_command("-", input: "# nothing")
+      == CommandResult { exit_code: 2, stderr: "rollout: the file lists no services\n" }
+    expect run_command("-", input: "\nservice db at 14") == CommandResult {
+      exit_code: 2,
+      stderr: "rollout: line 2: this service has no 'release 14'\n",
+    }
+
+    expect run_command("").exit_code == 2
+  })
+}

@@ -1,0 +1,53 @@
+// Decides what to tell the user. The search only proposes an answer, and a proved check confirms
+// it.
+import ./clashes { Clashes }
+import ./dead_ends
+import ./fleets { Fleet, Pin, Upgrade }
+import ./safety { is_safe }
+import ./search
+import ./stops
+
+// The caller's range doesn't admit the callee.
+pub data BadCall { caller: Pin, callee: Pin }
+
+pub type Verdict =
+  | safe(List<Upgrade>)
+  | unsupported(now: List<BadCall>, at_target: List<BadCall>)
+  | stuck
+
+pub fn plan(fleet: Fleet) -> Verdict {
+  claim if result is :safe(order) { is_safe(fleet, order) }
+  claim if result is :stuck {
+    every order: List<Upgrade> { not is_safe(fleet, order) }
+  }
+
+  now = bad_calls(fleet, fleet.services.map(_ => 0))
+  at_target = bad_calls(fleet, fleet.services.map(service => service.releases.size - 1))
+  if not now.is_empty() or not at_target.is_empty() { return :unsupported(now, at_target) }
+
+  table = Clashes(fleet)
+  match search.find_order(table, table.services()) {
+    :found(found) => {
+      order = stops.without_needless(table, found)
+      if not safety.check_order(fleet, order) { panic("the order that was found isn't safe") }
+      :safe(order)
+    }
+    :impossible(ends) => {
+      if not dead_ends.check_impossible(fleet, ends) { panic("the search gave up too soon") }
+      :stuck
+    }
+  }
+}
+
+fn bad_calls(fleet: Fleet, state: [Int]) -> List<BadCall> {
+  var found = List<BadCall>()
+  for service, release in state {
+    caller = Pin { service, release }
+    for call in fleet.release(caller).calls {
+      callee = Pin { service: call.service, release: state[call.service] }
+      if not safety.accepts(fleet, caller, callee) { found.push(BadCall { caller, callee }) }
+    }
+  }
+
+  found
+}
