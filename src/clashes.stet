@@ -52,3 +52,5 @@ pub fn Clashes.has(self, a: Pin, b: Pin) -> Bool {
 pub fn Clashes.services(self) -> List<Int> { List.filled_by(@rows.size, service => service) }
 
 pub fn Clashes.target(self, service: Int) -> Int { @rows[service].size - 1 }
+
+pub fn Clashes.is_target(self, pin: Pin) -> Bool { pin.release == @target(pin.service) }

@@ -2,6 +2,7 @@
 import server/scenarios { CommandResult, run_command }
 
 const shop: [u8] = embed "../examples/shop.rollout"
+const stuck: [u8] = embed "../examples/stuck.rollout"
 
 fn with_tool(scene: fn()) { scenarios.run(main, autostart: false, scene) }
 
@@ -19,6 +20,17 @@ test "prints an order with the one stop that's needed" with scenarios {
       2.  web  1.8 -> 2.0
       3.  db   14.9 -> 15.2
       4.  api  2.5 -> 3.0
+    """)
+}
+
+test "shows the cycle when services are stuck" with scenarios {
+  expect_report(stuck, 1, """
+    No safe order exists among the listed releases.
+
+    Cycle: orders -> billing -> orders (each waits for the next)
+      Upgrades come to a stop at orders 1.4.0, billing 3.2:
+        orders can't go to 2.0.0, because orders 2.0.0 needs billing 4.x, not 3.2
+        billing can't go to 4.0, because orders 1.4.0 needs billing 3.x, not 4.0
     """)
 }
 

@@ -52,7 +52,18 @@ pub fn World.file(self) -> Text {
   file
 }
 
-fn World.all_work_together(self, live: [Move]) -> Bool {
+// The same world with no calls to or from any other service.
+pub fn World.only(self, members: [Int]) -> World {
+  var services = copy @services
+  for service in 0..services.size {
+    if not members.has(service) { services[service] = [Map()] }
+    for edit calls in services[service] { calls.retain((callee, _) => members.has(callee)) }
+  }
+
+  World { services }
+}
+
+pub fn World.all_work_together(self, live: [Move]) -> Bool {
   live.all(((caller, calling)) => live.all(((callee, called)) => {
     accepted = @services[caller][calling].get(callee) else return true
     accepted.has(called)

@@ -2,6 +2,7 @@
 // it.
 import ./clashes { Clashes }
 import ./dead_ends
+import ./deadlocks { Deadlock }
 import ./fleets { Fleet, Pin, Upgrade }
 import ./safety { is_safe }
 import ./search
@@ -13,11 +14,11 @@ pub data BadCall { caller: Pin, callee: Pin }
 pub type Verdict =
   | safe(List<Upgrade>)
   | unsupported(now: List<BadCall>, at_target: List<BadCall>)
-  | stuck
+  | stuck(Deadlock)
 
 pub fn plan(fleet: Fleet) -> Verdict {
   claim if result is :safe(order) { is_safe(fleet, order) }
-  claim if result is :stuck {
+  claim if result is :stuck(_) {
     every order: List<Upgrade> { not is_safe(fleet, order) }
   }
 
@@ -34,7 +35,7 @@ pub fn plan(fleet: Fleet) -> Verdict {
     }
     :impossible(ends) => {
       if not dead_ends.check_impossible(fleet, ends) { panic("the search gave up too soon") }
-      :stuck
+      :stuck(deadlocks.find(table, table.services()) else panic("there's no order"))
     }
   }
 }

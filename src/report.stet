@@ -1,7 +1,9 @@
 // Puts a verdict into words.
 import unicode
+import ./deadlocks { Deadlock, Wait }
 import ./fleets { Fleet, Pin, Upgrade }
 import ./planner { BadCall, Verdict }
+import ./safety
 
 pub fn describe(fleet: Fleet, verdict: Verdict) -> Text {
   match verdict {
@@ -11,7 +13,7 @@ pub fn describe(fleet: Fleet, verdict: Verdict) -> Text {
       "No safe order: it would begin or end in an unsupported state.\n"
         + bad_call_list(fleet, "current", now)
         + bad_call_list(fleet, "target", at_target)
-    :stuck => "No safe order exists among the listed releases.\n"
+    :stuck(deadlock) => "No safe order exists among the listed releases.\n" + cycle(fleet, deadlock)
   }
 }
 
@@ -44,4 +46,28 @@ fn bad_call(fleet: Fleet, bad: BadCall) -> Text {
     else panic("a bad call is one that the release makes")
   needed = "{name(fleet, call.service)} {call.range.text}"
   "{label(fleet, bad.caller)} needs {needed}, not {version(fleet, bad.callee)}"
+}
+
+fn cycle(fleet: Fleet, deadlock: Deadlock) -> Text {
+  names = deadlock.cycle.map(pin => name(fleet, pin.service))
+  meaning = if names.size == 1 { "it waits for its own copies" } else { "each waits for the next" }
+  var text = "\nCycle: {names.join(" -> ")} -> {names[0]} ({meaning})\n"
+  text.add(
+    "  Upgrades come to a stop at {deadlock.state.map(pin => label(fleet, pin)).join(", ")}:\n"
+  )
+  for wait in deadlock.waits {
+    upgrade = "{name(fleet, wait.blocked.service)} can't go to {version(fleet, wait.blocked)}"
+    text.add("    {upgrade}, because {bad_call(fleet, cause(fleet, wait))}\n")
+  }
+
+  text
+}
+
+fn cause(fleet: Fleet, wait: Wait) -> BadCall {
+  Wait { blocked, blocker } = wait
+  for (caller, callee) in [(blocked, blocker), (blocker, blocked), (blocked, blocked)] {
+    if not safety.accepts(fleet, caller, callee) { return BadCall { caller, callee } }
+  }
+
+  panic("every clash comes from a call")
 }

@@ -22,6 +22,17 @@ pub fn find_order(clashes: Clashes, members: [Int]) -> Outcome {
   }
 }
 
+pub fn has_order(clashes: Clashes, members: [Int]) -> Bool {
+  find_order(clashes, members) is :found(_)
+}
+
+// Where the members end up if they upgrade until none can.
+pub fn standstill(clashes: Clashes, members: [Int]) -> List<Pin> {
+  var search = Search(clashes, members)
+  search.advance()
+  members.map(service => Pin { service, release: search.running(service) })
+}
+
 type Search {
   clashes: read Clashes,
   members: [Int],

@@ -17,7 +17,7 @@ pub fn without_needless(clashes: Clashes, take order: List<Upgrade>) -> List<Upg
 
 fn skip_stop(clashes: Clashes, edit order: List<Upgrade>, arrival: Int) -> Bool {
   service = order[arrival].service
-  if order[arrival].to == clashes.target(service) { return false }
+  if clashes.is_target(order[arrival].after()) { return false }
 
   later = order[arrival + 1..]
   departure = later.find_where(upgrade => upgrade.service == service)
