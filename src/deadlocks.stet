@@ -1,10 +1,20 @@
 // Finds the services that are stuck, and the cycle in which they wait for each other.
 import ./clashes { Clashes }
-import ./fleets { Pin }
+import ./fleets { BadCall, Fleet, Pin }
+import ./safety
 import ./search
 
 // A release can't be rolled out, because it clashes with one that's live.
 pub data Wait { blocked: Pin, blocker: Pin }
+
+pub fn Wait.cause(self, fleet: Fleet) -> BadCall {
+  Wait { blocked, blocker } = self
+  for (caller, callee) in [(blocked, blocker), (blocker, blocked), (blocked, blocked)] {
+    if not safety.accepts(fleet, caller, callee) { return BadCall { caller, callee } }
+  }
+
+  panic("every clash comes from a call")
+}
 
 // A group of services that has no safe order even by itself, but has one without any one member.
 pub data Deadlock {

@@ -13,6 +13,9 @@ pub data Call { service: Int, range: VersionRange }
 // One release of one service.
 pub data Pin { service: Int, release: Int }
 
+// The caller's range doesn't admit the callee.
+pub data BadCall { caller: Pin, callee: Pin }
+
 pub data Upgrade { service: Int, from: Int, to: Int }
 
 pub fn Fleet.release(self, pin: Pin) -> edit Release {

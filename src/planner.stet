@@ -1,20 +1,18 @@
 // Decides what to tell the user. The search only proposes an answer, and a proved check confirms
 // it.
+import ./bridge_sites
 import ./clashes { Clashes }
 import ./dead_ends
 import ./deadlocks { Deadlock }
-import ./fleets { Fleet, Pin, Upgrade }
+import ./fleets { BadCall, Fleet, Pin, Upgrade }
 import ./safety { is_safe }
 import ./search
 import ./stops
 
-// The caller's range doesn't admit the callee.
-pub data BadCall { caller: Pin, callee: Pin }
-
 pub type Verdict =
   | safe(List<Upgrade>)
   | unsupported(now: List<BadCall>, at_target: List<BadCall>)
-  | stuck(Deadlock)
+  | stuck(List<Deadlock>)
 
 pub fn plan(fleet: Fleet) -> Verdict {
   claim if result is :safe(order) { is_safe(fleet, order) }
@@ -35,7 +33,7 @@ pub fn plan(fleet: Fleet) -> Verdict {
     }
     :impossible(ends) => {
       if not dead_ends.check_impossible(fleet, ends) { panic("the search gave up too soon") }
-      :stuck(deadlocks.find(table, table.services()) else panic("there's no order"))
+      :stuck(bridge_sites.choose(fleet, table).deadlocks)
     }
   }
 }

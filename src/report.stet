@@ -1,9 +1,8 @@
 // Puts a verdict into words.
 import unicode
 import ./deadlocks { Deadlock, Wait }
-import ./fleets { Fleet, Pin, Upgrade }
-import ./planner { BadCall, Verdict }
-import ./safety
+import ./fleets { BadCall, Fleet, Pin, Upgrade }
+import ./planner { Verdict }
 
 pub fn describe(fleet: Fleet, verdict: Verdict) -> Text {
   match verdict {
@@ -13,7 +12,8 @@ pub fn describe(fleet: Fleet, verdict: Verdict) -> Text {
       "No safe order: it would begin or end in an unsupported state.\n"
         + bad_call_list(fleet, "current", now)
         + bad_call_list(fleet, "target", at_target)
-    :stuck(deadlock) => "No safe order exists among the listed releases.\n" + cycle(fleet, deadlock)
+    :stuck(found) => "No safe order exists among the listed releases.\n"
+      + found.map(deadlock => cycle(fleet, deadlock)).join("")
   }
 }
 
@@ -57,17 +57,8 @@ fn cycle(fleet: Fleet, deadlock: Deadlock) -> Text {
   )
   for wait in deadlock.waits {
     upgrade = "{name(fleet, wait.blocked.service)} can't go to {version(fleet, wait.blocked)}"
-    text.add("    {upgrade}, because {bad_call(fleet, cause(fleet, wait))}\n")
+    text.add("    {upgrade}, because {bad_call(fleet, wait.cause(fleet))}\n")
   }
 
   text
-}
-
-fn cause(fleet: Fleet, wait: Wait) -> BadCall {
-  Wait { blocked, blocker } = wait
-  for (caller, callee) in [(blocked, blocker), (blocker, blocked), (blocked, blocked)] {
-    if not safety.accepts(fleet, caller, callee) { return BadCall { caller, callee } }
-  }
-
-  panic("every clash comes from a call")
 }
