@@ -81,3 +81,66 @@ pub fn parse_range(text: Str) -> VersionRange? {
 fn is_bound(condition: Condition) -> Bool {
   condition is :compared(comparison, _) and comparison != :exactly
 }
+
+// The range that admits just these versions.
+pub fn range_of(listed: [Version]) -> VersionRange {
+  require not listed.is_empty()
+
+  VersionRange {
+    text: listed.map(version => version.text).join(" || "),
+    alternatives: listed.map(version => [Condition.compared(:exactly, version)]),
+  }
+}
+
+pub fn VersionRange.widen(edit self, version: Version) {
+  @text.add(" || {version.text}")
+  @alternatives.push([:compared(:exactly, version)])
+}
+
+// The next patch after `low`, or if that isn't below `high`, a version with more numbers.
+pub fn just_after(low: Version, high: Version) -> Version {
+  require low.rank < high.rank
+
+  var base = copy low.rank
+  base.grow_to(3, 0)
+  loop {
+    if base[base.size - 1].checked_add(1) is some(bumped) {
+      numbers = base[..base.size - 1] + [bumped]
+      if numbers < high.rank {
+        return version_of(numbers.map(n => "{n}").join("."), numbers)
+      }
+    }
+
+    base.push(0)
+  }
+}
+
+// A version strictly between two others, which as many of these ranges as possible admit.
+pub fn best_between(low: Version, high: Version, ranges: [VersionRange]) -> Version {
+  // A range can only begin to admit versions at one of its bounds, or just after it.
+  var points: List<Version> = [low, high]
+  for range in ranges {
+    for conditions in range.alternatives {
+      points.append(conditions.map(bound_of).filter(bound => low.rank < bound.rank < high.rank))
+    }
+  }
+
+  points.sort_by(point => point.rank[..])
+  points.dedup_by(point => point.rank[..])
+
+  var candidates = List<Version>()
+  for at in 0..points.size - 1 {
+    if at > 0 { candidates.push(points[at]) }
+    candidates.push(just_after(points[at], points[at + 1]))
+  }
+
+  candidates.max_by(candidate => ranges.count(range => range.admits(candidate)))
+    else panic("there's a version between any two")
+}
+
+fn bound_of(condition: Condition) -> Version {
+  match condition {
+    :compared(_, bound) => bound
+    :begins_with(numbers) => version_of((numbers + [0]).map(n => "{n}").join("."), numbers)
+  }
+}

@@ -39,3 +39,24 @@ test "versions compare number by number" (a: (Digit, Digit, Digit), b: (Digit, D
   expect range("<{b.0}.{b.1}").admits(long) == (a < (b.0, b.1, 0))
   expect range("{b.0}.{b.1}").admits(long) == (a == (b.0, b.1, 0))
 }
+
+test "a widened range admits one more version, and reads back the same" {
+  var widened = range_of([version("1"), version("1.9")])
+  widened.widen(version("10"))
+  expect admitted(widened.text) == "1 1.9 10" and widened == range(widened.text)
+}
+
+fn between(low: Str, high: Str, ranges: [Str] = []) -> Text {
+  best_between(version(low), version(high), ranges.map(range)).text
+}
+
+test "a new version is the next patch, unless more ranges admit another" {
+  expect between("1.4.2", "2") == "1.4.3"
+  expect between("1", "2", ["1.x", "2.x", "*"]) == "1.0.1"
+  expect between("1.4.2", "1.4.3") == "1.4.2.1"
+  expect between("1", "1.0.0.1") == "1.0.0.0.1"
+  expect between("1.0.9223372036854775807", "2") == "1.0.9223372036854775807.1"
+  expect between("1.4", "2.3", ["2.x"]) == "2.0"
+  expect between("1.4", "2", ["<2", ">=1.9"]) == "1.9"
+  expect between("1.4", "2", [">1.9", "<1.9.1"]) == "1.9.0.1"
+}
