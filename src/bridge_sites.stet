@@ -31,7 +31,7 @@ pub fn choose(fleet: Fleet, clashes: Clashes) -> Choice {
   // A later choice may have broken an earlier deadlock too.
   var sites = List<Pin>()
   for site in candidates {
-    if search.has_order(clashes, [site.service] + rest) {
+    if search.has_order(clashes, (copy rest) + [site.service]) {
       rest.push(site.service)
     } else {
       sites.push(site)

@@ -43,6 +43,23 @@ pub fn Clashes.add(edit self, a: Pin, b: Pin) {
   }
 }
 
+pub fn Clashes.remove(edit self, a: Pin, b: Pin) {
+  for (one, other) in [(a, b), (b, a)] {
+    if edit @rows[one.service][one.release].get(other.service) is some(releases) {
+      releases.remove(other.release)
+    }
+  }
+}
+
+pub fn Clashes.all_with(self, pin: Pin) -> List<Pin> {
+  var others = List<Pin>()
+  for service, releases in @row(pin) {
+    for release in releases.iter() { others.push(Pin { service, release }) }
+  }
+
+  others
+}
+
 pub fn Clashes.row(self, pin: Pin) -> read Map<Int, BitSet> { @rows[pin.service][pin.release] }
 
 pub fn Clashes.has(self, a: Pin, b: Pin) -> Bool {

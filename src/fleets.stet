@@ -28,5 +28,11 @@ pub fn Fleet.pins(self, service: Int) -> List<Pin> {
   List.filled_by(@services[service].releases.size, release => Pin { service, release })
 }
 
+pub fn Release.call_to(self, service: Int) -> edit Call? {
+  @calls.first_where(call => call.service == service)
+}
+
+pub fn Pin.shifted(self, distance: Int) -> Pin { Pin { ..self, release: @release + distance } }
+
 pub fn Upgrade.before(self) -> Pin { Pin { service: @service, release: @from } }
 pub fn Upgrade.after(self) -> Pin { Pin { service: @service, release: @to } }

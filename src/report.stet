@@ -42,7 +42,7 @@ fn bad_call_list(fleet: Fleet, which: Str, calls: [BadCall]) -> Text {
 }
 
 fn bad_call(fleet: Fleet, bad: BadCall) -> Text {
-  call = fleet.release(bad.caller).calls.first_where(listed => listed.service == bad.callee.service)
+  call = fleet.release(bad.caller).call_to(bad.callee.service)
     else panic("a bad call is one that the release makes")
   needed = "{name(fleet, call.service)} {call.range.text}"
   "{label(fleet, bad.caller)} needs {needed}, not {version(fleet, bad.callee)}"

@@ -1,0 +1,135 @@
+// Works out what each bridge release has to support.
+import ./clashes { Clashes }
+import ./fleets { Call, Fleet, Pin, Release, Upgrade }
+import ./search
+import ./stops
+import ./versions
+
+pub data Bridge {
+  pin: Pin,
+  callers: List<Pin>,  // the other releases that call it while it's live
+  widened: List<Pin>,  // those of them whose ranges had to be changed to admit it
+}
+
+// The fleet with the bridges added, and a safe order for it. All pins refer to this fleet.
+pub data Proposal { fleet: Fleet, bridges: List<Bridge>, order: List<Upgrade> }
+
+// Adds a bridge after each site. The services that have no site must have a safe order.
+pub fn propose(take fleet: Fleet, sites: [Pin]) -> Proposal {
+  pins = sites.map(site => insert_draft(edit fleet, site))
+  order = least_demanding_order(Clashes(fleet), pins)
+
+  // Bridges may call each other, so all get their numbers before any gets its ranges.
+  for pin in pins {
+    choose_version(edit fleet, pin, live_with(fleet, order, pin), pins)
+  }
+
+  for pin in pins { set_calls(edit fleet, pin, live_with(fleet, order, pin)) }
+  bridges = pins.map(pin => admit(edit fleet, pin, live_with(fleet, order, pin)))
+  Proposal { fleet, bridges, order }
+}
+
+// A bridge starts out as a copy of the release before it.
+fn insert_draft(edit fleet: Fleet, site: Pin) -> Pin {
+  base = fleet.release(site)
+  version = versions.just_after(base.version, fleet.release(site.shifted(1)).version)
+  fleet.services[site.service].releases.insert(site.release + 1, Release { ..base, version })
+  site.shifted(1)
+}
+
+// A bridge has to work with a release that its draft clashes with.
+data Demand { bridge: Pin, other: Pin }
+
+// Starts with bridges that meet every demand, and drops each demand that an order can do without.
+fn least_demanding_order(take clashes: Clashes, bridges: [Pin]) -> List<Upgrade> {
+  demands = bridges
+    .flat_map(bridge => clashes.all_with(bridge).map(other => Demand { bridge, other }))
+    .sorted_by(demand => -stretch(clashes, demand))
+  for demand in demands { clashes.remove(demand.bridge, demand.other) }
+
+  var order = order_for_all(clashes) else panic("the sites break every deadlock")
+  for demand in demands {
+    clashes.add(demand.bridge, demand.other)
+    if not overlaps(lifetime(order, demand.bridge), lifetime(order, demand.other)) { continue }
+    match order_for_all(clashes) {
+      some(without) => order = without
+      none => clashes.remove(demand.bridge, demand.other)
+    }
+  }
+
+  stops.without_needless(clashes, order)
+}
+
+fn order_for_all(clashes: Clashes) -> List<Upgrade>? {
+  if search.find_order(clashes, clashes.services()) is :found(order) { order } else { none }
+}
+
+// How hard a demand is: the distance from the bridge to the nearest release that meets it. One that
+// no release meets is the hardest.
+fn stretch(clashes: Clashes, demand: Demand) -> Int {
+  Pin { service, release: bridge } = demand.bridge
+  var nearest = Int.max_value()
+  for release in 0..=clashes.target(service) {
+    if not clashes.has(Pin { service, release }, demand.other) {
+      nearest = min(nearest, (release - bridge).abs())
+    }
+  }
+
+  nearest
+}
+
+// The first and last upgrades during which a release is live, if it ever is.
+fn lifetime(order: [Upgrade], pin: Pin) -> (Int, Int)? {
+  first = if pin.release == 0 { 0 } else { try order.find_where(upgrade => upgrade.after() == pin) }
+  (first, order.find_where(upgrade => upgrade.before() == pin) else order.size)
+}
+
+fn overlaps(a: (Int, Int)?, b: (Int, Int)?) -> Bool {
+  a is some((a_first, a_last))
+    and b is some((b_first, b_last))
+    and a_first <= b_last
+    and b_first <= a_last
+}
+
+// The releases that are live at some time while the bridge is, itself included, each service's
+// oldest first.
+fn live_with(fleet: Fleet, order: [Upgrade], bridge: Pin) -> List<Pin> {
+  (first, last) = lifetime(order, bridge) else panic("no order can do without a bridge")
+  var live = List.filled_by(fleet.services.size, service => Pin { service, release: 0 })
+  for upgrade in order[..first] { live[upgrade.service] = upgrade.after() }
+  live + order[first..last + 1].map(upgrade => upgrade.after())
+}
+
+fn choose_version(edit fleet: Fleet, bridge: Pin, live: [Pin], bridges: [Pin]) {
+  ranges = live
+    .filter(pin => not bridges.has(pin))
+    .filter_map(pin => fleet.release(pin).call_to(bridge.service)?.range)
+  (low, high) = (fleet.release(bridge.shifted(-1)), fleet.release(bridge.shifted(1)))
+  fleet.release(bridge).version = versions.best_between(low.version, high.version, ranges)
+}
+
+// A bridge does the work of the releases on both sides of it, so it calls whatever either does.
+fn set_calls(edit fleet: Fleet, bridge: Pin, live: [Pin]) {
+  callees =
+    [-1, 1].flat_map(side => fleet.release(bridge.shifted(side)).calls.map(call => call.service))
+  fleet.release(bridge).calls = Set.of(callees).map(service => {
+    needed = live.filter(pin => pin.service == service).map(pin => fleet.release(pin).version)
+    Call { service, range: versions.range_of(needed) }
+  })
+}
+
+// Makes the ranges of the bridge's callers admit it.
+fn admit(edit fleet: Fleet, pin: Pin, live: [Pin]) -> Bridge {
+  version = fleet.release(pin).version
+  var bridge = Bridge { pin, callers: [], widened: [] }
+  for caller in live.filter(other => other != pin).sorted_by(other => other.service) {
+    edit call = fleet.release(caller).call_to(pin.service) else continue
+    bridge.callers.push(caller)
+    if not call.range.admits(version) {
+      call.range.widen(version)
+      bridge.widened.push(caller)
+    }
+  }
+
+  bridge
+}

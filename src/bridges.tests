@@ -1,0 +1,46 @@
+import ./bridge_sites
+import ./fleet_file
+import ./model
+import ./safety
+
+fn proposal_for(file: Str) -> Proposal {
+  fleet = fleet_file.parse(file)
+  propose(fleet, bridge_sites.choose(fleet, Clashes(fleet)).sites)
+}
+
+test "the order with bridges is safe" {
+  for seed in 0..2000 {
+    proposal = proposal_for(model.random_world(seed).file())
+    expect safety.check_order(proposal.fleet, proposal.order)
+  }
+}
+
+test "a bridge only has to span the gap, and not the whole rollout" {
+  var file = "service app from 1 to 6\n"
+  for at, range in ["1 || 2", "2 || 3", "3", "4", "4 || 5", "5 || 6"] {
+    file.add("release {at + 1}\ncalls db {range}\n")
+  }
+
+  file.add("service db from 1 to 6\n")
+  for release in 1..=6 { file.add("release {release}\n") }
+
+  proposal = proposal_for(file)
+  [bridge] = proposal.bridges else panic("expected one bridge")
+  release = proposal.fleet.release(bridge.pin)
+  expect release.version.text == "3.0.1" and release.calls[0].range.text == "3 || 4"
+}
+
+test "a bridge takes a number that its callers already admit" {
+  proposal = proposal_for("""
+    service a from 1 to 2.3
+      release 1
+      release 2.3
+        calls b 2.x
+    service b from 1 to 2.3
+      release 1
+      release 2.3
+        calls a 2.x
+    """)
+  [bridge] = proposal.bridges else panic("expected one bridge")
+  expect proposal.fleet.release(bridge.pin).version.text == "2.0" and bridge.widened.is_empty()
+}
