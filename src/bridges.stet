@@ -7,6 +7,7 @@ import ./versions
 
 pub data Bridge {
   pin: Pin,
+  callees: List<Pin>,  // the other releases that it calls while it's live
   callers: List<Pin>,  // the other releases that call it while it's live
   widened: List<Pin>,  // those of them whose ranges had to be changed to admit it
 }
@@ -121,8 +122,10 @@ fn set_calls(edit fleet: Fleet, bridge: Pin, live: [Pin]) {
 // Makes the ranges of the bridge's callers admit it.
 fn admit(edit fleet: Fleet, pin: Pin, live: [Pin]) -> Bridge {
   version = fleet.release(pin).version
-  var bridge = Bridge { pin, callers: [], widened: [] }
-  for caller in live.filter(other => other != pin).sorted_by(other => other.service) {
+  others = live.filter(other => other != pin).sorted_by(other => other.service)
+  callees = others.filter(other => fleet.release(pin).call_to(other.service) is not none)
+  var bridge = Bridge { pin, callees, callers: [], widened: [] }
+  for caller in others {
     edit call = fleet.release(caller).call_to(pin.service) else continue
     bridge.callers.push(caller)
     if not call.range.admits(version) {

@@ -14,6 +14,7 @@ spec fn clashes_with_span(fleet: Fleet, service: Int, to: Int, span: Span) -> Bo
     not may_call(fleet, service, to, span.service, release)
       or not may_call(fleet, span.service, release, service, to)
       or not may_call(fleet, service, to, service, to)
+      or not may_call(fleet, span.service, release, span.service, release)
   }
 }
 
@@ -46,7 +47,8 @@ fn check_clash(fleet: Fleet, pin: Pin, span: Span) -> Bool {
 
   for release in span.low..span.high + 1 {
     other = Pin { service: span.service, release }
-    if accepts(fleet, pin, other) and accepts(fleet, other, pin) and accepts(fleet, pin, pin) {
+    accept_each_other = accepts(fleet, pin, other) and accepts(fleet, other, pin)
+    if accept_each_other and accepts(fleet, pin, pin) and accepts(fleet, other, other) {
       return false
     }
   }

@@ -23,7 +23,7 @@ test "prints an order with the one stop that's needed" with scenarios {
     """)
 }
 
-test "shows the cycle when services are stuck" with scenarios {
+test "shows the cycle and its bridge when services are stuck" with scenarios {
   expect_report(stuck, 1, """
     No safe order exists among the listed releases.
 
@@ -31,6 +31,19 @@ test "shows the cycle when services are stuck" with scenarios {
       Upgrades come to a stop at orders 1.4.0, billing 3.2:
         orders can't go to 2.0.0, because orders 2.0.0 needs billing 4.x, not 3.2
         billing can't go to 4.0, because orders 1.4.0 needs billing 3.x, not 4.0
+
+    Bridge release needed: orders 1.4.1 (between 1.4.0 and 2.0.0)
+      It has to be able to call billing 3.2, billing 4.0.
+      It has to serve web 7.0.
+      List it in the file as:
+        release 1.4.1
+          calls billing 3.2 || 4.0
+
+    Once that bridge exists, this order is safe:
+      1.  orders   1.4.0 -> 1.4.1  (bridge)
+      2.  billing  3.2 -> 4.0
+      3.  orders   1.4.1 -> 2.0.0
+      4.  web      7.0 -> 7.1
     """)
 }
 

@@ -1,6 +1,7 @@
 // Decides what to tell the user. The search only proposes an answer, and a proved check confirms
 // it.
 import ./bridge_sites
+import ./bridges { Proposal }
 import ./clashes { Clashes }
 import ./dead_ends
 import ./deadlocks { Deadlock }
@@ -12,11 +13,12 @@ import ./stops
 pub type Verdict =
   | safe(List<Upgrade>)
   | unsupported(now: List<BadCall>, at_target: List<BadCall>)
-  | stuck(List<Deadlock>)
+  | stuck(List<Deadlock>, Proposal)
 
 pub fn plan(fleet: Fleet) -> Verdict {
   claim if result is :safe(order) { is_safe(fleet, order) }
-  claim if result is :stuck(_) {
+  claim if result is :stuck(_, proposal) { is_safe(proposal.fleet, proposal.order) }
+  claim if result is :stuck(_, _) {
     every order: List<Upgrade> { not is_safe(fleet, order) }
   }
 
@@ -33,7 +35,10 @@ pub fn plan(fleet: Fleet) -> Verdict {
     }
     :impossible(ends) => {
       if not dead_ends.check_impossible(fleet, ends) { panic("the search gave up too soon") }
-      :stuck(bridge_sites.choose(fleet, table).deadlocks)
+      choice = bridge_sites.choose(fleet, table)
+      proposal = bridges.propose(fleet, choice.sites)
+      if not safety.check_order(proposal.fleet, proposal.order) { panic("the bridges don't work") }
+      :stuck(choice.deadlocks, proposal)
     }
   }
 }

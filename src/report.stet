@@ -1,7 +1,8 @@
 // Puts a verdict into words.
 import unicode
+import ./bridges { Bridge, Proposal }
 import ./deadlocks { Deadlock, Wait }
-import ./fleets { BadCall, Fleet, Pin, Upgrade }
+import ./fleets { BadCall, Call, Fleet, Pin, Upgrade }
 import ./planner { Verdict }
 
 pub fn describe(fleet: Fleet, verdict: Verdict) -> Text {
@@ -12,16 +13,18 @@ pub fn describe(fleet: Fleet, verdict: Verdict) -> Text {
       "No safe order: it would begin or end in an unsupported state.\n"
         + bad_call_list(fleet, "current", now)
         + bad_call_list(fleet, "target", at_target)
-    :stuck(found) => "No safe order exists among the listed releases.\n"
+    :stuck(found, proposal) => "No safe order exists among the listed releases.\n"
       + found.map(deadlock => cycle(fleet, deadlock)).join("")
+      + remedy(proposal)
   }
 }
 
 fn name(fleet: Fleet, service: Int) -> Str { fleet.services[service].name }
 fn version(fleet: Fleet, pin: Pin) -> Str { fleet.release(pin).version.text }
 fn label(fleet: Fleet, pin: Pin) -> Text { "{name(fleet, pin.service)} {version(fleet, pin)}" }
+fn labels(fleet: Fleet, pins: [Pin]) -> Text { pins.map(pin => label(fleet, pin)).join(", ") }
 
-fn order_table(fleet: Fleet, order: [Upgrade]) -> Text {
+fn order_table(fleet: Fleet, order: [Upgrade], bridges: [Pin] = []) -> Text {
   var rows = List<List<Text>>()
   for at, upgrade in order {
     var row: List<Text> = [
@@ -29,7 +32,12 @@ fn order_table(fleet: Fleet, order: [Upgrade]) -> Text {
       name(fleet, upgrade.service),
       "{version(fleet, upgrade.before())} -> {version(fleet, upgrade.after())}",
     ]
-    if upgrade.to < fleet.target(upgrade.service) { row.push("(intermediate stop)") }
+    if bridges.has(upgrade.after()) {
+      row.push("(bridge)")
+    } else if upgrade.to < fleet.target(upgrade.service) {
+      row.push("(intermediate stop)")
+    }
+
     rows.push(row)
   }
 
@@ -52,13 +60,45 @@ fn cycle(fleet: Fleet, deadlock: Deadlock) -> Text {
   names = deadlock.cycle.map(pin => name(fleet, pin.service))
   meaning = if names.size == 1 { "it waits for its own copies" } else { "each waits for the next" }
   var text = "\nCycle: {names.join(" -> ")} -> {names[0]} ({meaning})\n"
-  text.add(
-    "  Upgrades come to a stop at {deadlock.state.map(pin => label(fleet, pin)).join(", ")}:\n"
-  )
+  text.add("  Upgrades come to a stop at {labels(fleet, deadlock.state)}:\n")
   for wait in deadlock.waits {
     upgrade = "{name(fleet, wait.blocked.service)} can't go to {version(fleet, wait.blocked)}"
     text.add("    {upgrade}, because {bad_call(fleet, wait.cause(fleet))}\n")
   }
 
   text
+}
+
+fn remedy(proposal: Proposal) -> Text {
+  Proposal { fleet, bridges: needed, order } = proposal
+  those = if needed.size == 1 { "that bridge exists" } else { "those bridges exist" }
+  needed.map(bridge => bridge_advice(fleet, bridge)).join("")
+    + "\nOnce {those}, this order is safe:\n"
+    + order_table(fleet, order, needed.map(bridge => bridge.pin))
+}
+
+fn bridge_advice(fleet: Fleet, bridge: Bridge) -> Text {
+  pin = bridge.pin
+  gap = "between {version(fleet, pin.shifted(-1))} and {version(fleet, pin.shifted(1))}"
+  var text = "\nBridge release needed: {label(fleet, pin)} ({gap})\n"
+  if not bridge.callees.is_empty() {
+    text.add("  It has to be able to call {labels(fleet, bridge.callees)}.\n")
+  }
+
+  if not bridge.callers.is_empty() {
+    text.add("  It has to serve {labels(fleet, bridge.callers)}.\n")
+  }
+
+  text.add("  List it in the file as:\n    release {version(fleet, pin)}\n")
+  for call in fleet.release(pin).calls { text.add(call_line(fleet, call)) }
+  for caller in bridge.widened {
+    call = fleet.release(caller).call_to(pin.service) else panic("a caller has a call")
+    text.add("  Widen the range of {label(fleet, caller)} to admit it:\n{call_line(fleet, call)}")
+  }
+
+  text
+}
+
+fn call_line(fleet: Fleet, call: Call) -> Text {
+  "      calls {name(fleet, call.service)} {call.range.text}\n"
 }

@@ -60,3 +60,16 @@ test "a stuck ring is one dead end, however many patch releases could be tried" 
 
   expect outcome_of(file) is :impossible([_])
 }
+
+test "a dead end may span a release that rejects its own copies" {
+  file = """
+    service db from 1 to 4
+      release 1
+      release 2
+        calls db 1 || 4
+      release 3
+      release 4
+        calls db 2 || 4
+    """
+  expect outcome_of(file) is :impossible(_)
+}

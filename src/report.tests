@@ -1,0 +1,78 @@
+import ./fleet_file
+import ./model
+
+fn report_for(file: Str) -> Text {
+  fleet = fleet_file.parse(file)
+  describe(fleet, planner.plan(fleet))
+}
+
+fn find_line(lines: [Text], from: Int, start: Str) -> Int {
+  from
+    + (lines[from..].find_where(line => "{line} ".starts_with("{start} "))
+      else panic("no such line"))
+}
+
+// Edits a model's file as a reader of the report would.
+fn follow_advice(file: Str, report: Str) -> Text {
+  var lines = file.lines().map(line => copy line), at = 0
+  for advice in report.lines() {
+    match advice.words().list() {
+      ["Bridge", "release", "needed:", service, ..] =>
+        at = find_line(lines, 0, "service {service}") + 1
+      ["Widen", "the", "range", "of", service, release, ..] =>
+        at = find_line(lines, find_line(lines, 0, "service {service}"), "release {release}") + 1
+      ["release", _] => {
+        lines.insert(at, advice.trim())
+        at += 1
+      }
+      ["calls", callee, ..] => {
+        size = lines[at..].find_where(line => not line.starts_with("calls")) else (lines.size - at)
+        match lines[at..at + size].find_where(line => line.starts_with("calls {callee} ")) {
+          some(offset) => lines[at + offset] = advice.trim()
+          none => lines.insert(at, advice.trim())
+        }
+      }
+      else => {}
+    }
+  }
+
+  lines.join("\n")
+}
+
+test "following the printed advice makes the rollout go through" {
+  var stuck_count = 0
+  for seed in 0..2000 {
+    file = model.random_world(seed, max_services: 7).file()
+    report = report_for(file)
+    if not report.starts_with("No safe order") { continue }
+    expect report_for(follow_advice(file, report)).starts_with("Safe order")
+    stuck_count += 1
+  }
+
+  expect stuck_count > 300
+}
+
+test "a service whose old and new copies can't mix waits for itself" {
+  expect report_for("service db from 1 to 2\nrelease 1\ncalls db 1.x\nrelease 2\ncalls db 2.x")
+    == """
+      No safe order exists among the listed releases.
+
+      Cycle: db -> db (it waits for its own copies)
+        Upgrades come to a stop at db 1:
+          db can't go to 2, because db 2 needs db 2.x, not 1
+
+      Bridge release needed: db 1.0.1 (between 1 and 2)
+        It has to be able to call db 1, db 2.
+        It has to serve db 1, db 2.
+        List it in the file as:
+          release 1.0.1
+            calls db 1 || 1.0.1 || 2
+        Widen the range of db 2 to admit it:
+            calls db 2.x || 1.0.1
+
+      Once that bridge exists, this order is safe:
+        1.  db  1 -> 1.0.1  (bridge)
+        2.  db  1.0.1 -> 2
+
+      """
+}
