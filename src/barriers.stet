@@ -1,0 +1,92 @@
+// What bars an upgrade: a clash with a live release, or a dead end that it would lead into.
+import ./clashes { Clashes }
+import ./dead_ends { DeadEnd, Span }
+import ./fleets { Pin }
+
+// A set of states. It has a span for each service, or none for one that's left out of the search.
+pub data Region { spans: List<Span?> }
+
+pub fn Region.span(self, service: Int) -> Span { @spans[service] else panic("expected a member") }
+pub fn Region.set(edit self, span: Span) { @spans[span.service] = span }
+
+pub type Barriers {
+  pub clashes: read Clashes,
+  pub readonly ends: List<DeadEnd> = [],
+  ends_by_pin: Map<Pin, List<Int>> = Map(),  // the ends that an upgrade to each release can enter
+  // for each service, those that can enter an end that has it
+  entrants: Map<Int, Set<Int>> = Map(),
+}
+
+pub fn Barriers.new(clashes: Clashes) -> Barriers { Barriers { clashes } }
+
+pub fn Barriers.learn(edit self, end: DeadEnd) {
+  // Upgrades only go forward, so none enters a span that begins at the current release.
+  for span in end.spans.filter(span => span.low > 0) {
+    for release in span.low..=span.high {
+      @ends_by_pin.get_or_insert(Pin { service: span.service, release }, []).push(@ends.size)
+    }
+
+    for other in end.spans {
+      @entrants.get_or_insert(other.service, Set()).add(span.service)
+    }
+  }
+
+  @ends.push(end)
+}
+
+pub type Barrier = clash(service: Int) | dead_end(position: Int)
+
+// Finds something that bars the upgrade to `pin` from every state of the region.
+pub fn Barriers.find(self, region: Region, pin: Pin) -> Barrier? {
+  for service, releases in @clashes.row(pin) {
+    span = region.spans[service] else continue
+    if every release in span.low..span.high + 1 { releases.has(release) } { return :clash(service) }
+  }
+
+  for position in try @ends_by_pin.get(pin) {
+    would_enter = @ends[position].spans.all(outer => {
+      inner = region.span(outer.service)
+      outer.service == pin.service or (outer.low <= inner.low and inner.high <= outer.high)
+    })
+
+    if would_enter { return :dead_end(position) }
+  }
+
+  none
+}
+
+// The newest release beyond the service's span that isn't barred.
+pub fn Barriers.farthest_open(self, region: Region, service: Int) -> Int? {
+  for release in reverse region.span(service).high + 1..@clashes.target(service) + 1 {
+    if @find(region, Pin { service, release }) is none { return release }
+  }
+
+  none
+}
+
+pub fn Barriers.is_held(self, span: Span) -> Bool { span.high < @clashes.target(span.service) }
+
+// Adds the services that may be able to move now that this one has.
+pub fn Barriers.wake(self, region: Region, service: Int, edit pending: Worklist) {
+  var affected = @clashes.neighbors[service].keys()
+  affected.push(service)
+  if @entrants.get(service) is some(others) { affected.append(others.keys()) }
+  for other in affected {
+    if region.spans[other] is some(span) and @is_held(span) { pending.add(other) }
+  }
+}
+
+// A queue that holds each service at most once.
+pub type Worklist { queue: Deque<Int> = Deque(), queued: Set<Int> = Set() }
+
+pub fn Worklist.new() -> Worklist { Worklist {} }
+
+pub fn Worklist.add(edit self, service: Int) {
+  if @queued.add(service) { @queue.push_back(service) }
+}
+
+pub fn Worklist.pop(edit self) -> Int? {
+  service = try @queue.pop_front()
+  _ = @queued.swap_remove(service)
+  service
+}

@@ -1,0 +1,81 @@
+// Grows one state in which nothing can move into as large a dead end as it can. The larger it is,
+// the fewer states the search has to visit one by one.
+import ./barriers { Barriers, Region, Worklist }
+import ./dead_ends { DeadEnd, Span }
+import ./fleets { Pin, Upgrade }
+
+// `order` is how the members came to `standstill`, which is short of their targets.
+pub fn dead_end_around(
+  barriers: Barriers,
+  standstill: Region,
+  members: [Int],
+  order: [Upgrade],
+) -> DeadEnd {
+  held_count = members.count(service => barriers.is_held(standstill.span(service)))
+  var trap = Trap { barriers, region: standstill, held_count }
+
+  // Taking in the latest upgrades first lets the search back out as far as possible.
+  for upgrade in reverse order {
+    span = trap.region.span(upgrade.service)
+    if span.low == upgrade.to { trap.try_widen(Span { ..span, low: upgrade.from }) }
+  }
+
+  for service in reverse members {
+    trap.try_widen(Span { ..trap.region.span(service), high: barriers.clashes.target(service) })
+  }
+
+  for service in reverse members {
+    for low in reverse 0..trap.region.span(service).low {
+      if not trap.try_widen(Span { ..trap.region.span(service), low }) { break }
+    }
+  }
+
+  trap.dead_end(members)
+}
+
+// A region that no upgrade can leave. `held_count` of its services can't reach their targets.
+type Trap { barriers: read Barriers, region: Region, held_count: Int }
+
+// Widens one span, and takes in every upgrade that's then open. If that would free all the
+// services, it changes nothing and returns false.
+fn Trap.try_widen(edit self, wider: Span) -> ignorable Bool {
+  if wider == @region.span(wider.service) { return true }
+
+  var pending = Worklist(), replaced: List<Span> = [@swap_in(wider)]
+  @barriers.wake(@region, wider.service, edit pending)
+  while pending.pop() is some(service) {
+    high = @barriers.farthest_open(@region, service) else continue
+    replaced.push(@swap_in(Span { ..@region.span(service), high }))
+    @barriers.wake(@region, service, edit pending)
+  }
+
+  if @held_count > 0 { return true }
+  for span in reverse replaced { _ = @swap_in(span) }
+  false
+}
+
+// Returns the span that the service had before.
+fn Trap.swap_in(edit self, span: Span) -> Span {
+  previous = @region.span(span.service)
+  if @barriers.is_held(previous) { @held_count -= 1 }
+  if @barriers.is_held(span) { @held_count += 1 }
+  @region.set(span)
+  previous
+}
+
+// Keeps just the services that are held, and those that hold them.
+fn Trap.dead_end(self, members: [Int]) -> DeadEnd {
+  var involved = Set<Int>()
+  for service in members {
+    for release in @region.span(service).high + 1..=@barriers.clashes.target(service) {
+      involved.add(service)
+      match @barriers.find(@region, Pin { service, release }) else panic("nothing leaves a trap") {
+        :clash(other) => { involved.add(other) }
+        :dead_end(position) =>
+          involved.extend(@barriers.ends[position].spans.map(span => span.service))
+      }
+    }
+  }
+
+  DeadEnd { spans: involved.map(service => @region.span(service)) }
+}
