@@ -6,7 +6,7 @@ test "the chosen services are enough, and none could be left out" {
     world = model.random_world(seed)
     fleet = fleet_file.parse(world.file())
     table = Clashes(fleet)
-    choice = choose(fleet, table)
+    choice = choose(fleet, table, [])
     rest = table.services().filter(service => choice.sites.all(site => site.service != service))
     expect world.only(rest).has_safe_order()
     for site in choice.sites {
@@ -29,7 +29,7 @@ fn lockstep(name: Str, callees: [Str]) -> Text {
 
 fn summary(file: Str) -> (Int, List<Text>) {
   fleet = fleet_file.parse(file)
-  choice = choose(fleet, Clashes(fleet))
+  choice = choose(fleet, Clashes(fleet), [])
   (choice.deadlocks.size, choice.sites.map(site => copy fleet.services[site.service].name).sorted())
 }
 

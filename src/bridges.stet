@@ -1,5 +1,6 @@
 // Works out what each bridge release has to support.
 import ./clashes { Clashes }
+import ./dead_ends { DeadEnd }
 import ./fleets { Call, Fleet, Pin, Release, Upgrade }
 import ./search
 import ./stops
@@ -48,21 +49,27 @@ fn least_demanding_order(take clashes: Clashes, bridges: [Pin]) -> List<Upgrade>
     .sorted_by(demand => -stretch(clashes, demand))
   for demand in demands { clashes.remove(demand.bridge, demand.other) }
 
-  var order = order_for_all(clashes) else panic("the sites break every deadlock")
+  var known = List<DeadEnd>()
+  var order = order_for_all(clashes, edit known) else panic("the sites break every deadlock")
   for demand in demands {
     clashes.add(demand.bridge, demand.other)
     if not overlaps(lifetime(order, demand.bridge), lifetime(order, demand.other)) { continue }
-    match order_for_all(clashes) {
-      some(without) => order = without
-      none => clashes.remove(demand.bridge, demand.other)
+
+    known_before = known.size
+    if order_for_all(clashes, edit known) is some(without) {
+      order = without
+    } else {
+      clashes.remove(demand.bridge, demand.other)
+      known.truncate(known_before)  // The new dead ends may have relied on that clash.
     }
   }
 
   stops.without_needless(clashes, order)
 }
 
-fn order_for_all(clashes: Clashes) -> List<Upgrade>? {
-  if search.find_order(clashes, clashes.services()) is :found(order) { order } else { none }
+fn order_for_all(clashes: Clashes, edit known: List<DeadEnd>) -> List<Upgrade>? {
+  :found(order) = search.find_order(clashes, clashes.services(), edit known) else return none
+  order
 }
 
 // How hard a demand is: the distance from the bridge to the nearest release that meets it. One that

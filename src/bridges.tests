@@ -5,7 +5,7 @@ import ./safety
 
 fn proposal_for(file: Str) -> Proposal {
   fleet = fleet_file.parse(file)
-  propose(fleet, bridge_sites.choose(fleet, Clashes(fleet)).sites)
+  propose(fleet, bridge_sites.choose(fleet, Clashes(fleet), []).sites)
 }
 
 test "the order with bridges is safe" {

@@ -9,6 +9,8 @@ pub data Span { service: Int, low: Int, high: Int }
 // upgrade that leaves a span is unsupported, or leads into a dead end that's already known.
 pub data DeadEnd { spans: List<Span> }
 
+pub fn DeadEnd.services(self) -> List<Int> { @spans.map(span => span.service).sorted() }
+
 spec fn clashes_with_span(fleet: Fleet, service: Int, to: Int, span: Span) -> Bool {
   every release in span.low..span.high + 1 {
     not may_call(fleet, service, to, span.service, release)

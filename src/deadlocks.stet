@@ -1,5 +1,6 @@
 // Finds the services that are stuck, and the cycle in which they wait for each other.
 import ./clashes { Clashes }
+import ./dead_ends { DeadEnd }
 import ./fleets { BadCall, Fleet, Pin }
 import ./safety
 import ./search
@@ -24,13 +25,15 @@ pub data Deadlock {
 }
 
 // Returns none if these services have a safe order. Their targets have to work together.
-pub fn find(clashes: Clashes, services: [Int]) -> Deadlock? {
-  :impossible(ends) = search.find_order(clashes, services) else return none
-  suspects = Set.of(ends.flat_map(end => end.spans.map(span => span.service))).keys().sorted()
-  var members = copy suspects
-  for suspect in reverse suspects {
+pub fn find(clashes: Clashes, services: [Int], edit known: List<DeadEnd>) -> Deadlock? {
+  :impossible(end) = search.find_order(clashes, services, edit known) else return none
+  var members = end.services()
+  for suspect in reverse end.services() {
+    if not members.has(suspect) { continue }
     others = members.filter(service => service != suspect)
-    if not search.has_order(clashes, others) { members = others }
+    if search.find_order(clashes, others, edit known) is :impossible(smaller) {
+      members = smaller.services()
+    }
   }
 
   state = search.standstill(clashes, members)

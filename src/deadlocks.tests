@@ -6,7 +6,8 @@ test "the group is stuck by itself, needs every member for that, and waits in it
   for seed in 0..3000 {
     world = model.random_world(seed)
     table = Clashes(fleet_file.parse(world.file()))
-    deadlock = find(table, table.services()) else continue
+    var known = List<DeadEnd>()
+    deadlock = find(table, table.services(), edit known) else continue
     members = deadlock.state.map(pin => pin.service)
     expect not world.only(members).has_safe_order()
     for member in members {

@@ -3,7 +3,7 @@
 import ./bridge_sites
 import ./bridges { Proposal }
 import ./clashes { Clashes }
-import ./dead_ends
+import ./dead_ends { DeadEnd }
 import ./deadlocks { Deadlock }
 import ./fleets { BadCall, Fleet, Pin, Upgrade }
 import ./safety { is_safe }
@@ -27,15 +27,16 @@ pub fn plan(fleet: Fleet) -> Verdict {
   if not now.is_empty() or not at_target.is_empty() { return :unsupported(now, at_target) }
 
   table = Clashes(fleet)
-  match search.find_order(table, table.services()) {
+  var ends = List<DeadEnd>()
+  match search.find_order(table, table.services(), edit ends) {
     :found(found) => {
       order = stops.without_needless(table, found)
       if not safety.check_order(fleet, order) { panic("the order that was found isn't safe") }
       :safe(order)
     }
-    :impossible(ends) => {
+    :impossible(_) => {
       if not dead_ends.check_impossible(fleet, ends) { panic("the search gave up too soon") }
-      choice = bridge_sites.choose(fleet, table)
+      choice = bridge_sites.choose(fleet, table, ends)
       proposal = bridges.propose(fleet, choice.sites)
       if not safety.check_order(proposal.fleet, proposal.order) { panic("the bridges don't work") }
       :stuck(choice.deadlocks, proposal)

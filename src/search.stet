@@ -10,11 +10,19 @@ import ./dead_ends { DeadEnd, Span }
 import ./fleets { Pin, Upgrade }
 import ./widening
 
-pub type Outcome = found(List<Upgrade>) | impossible(List<DeadEnd>)
+// If there's no order, the dead end is one that the current versions are in.
+pub type Outcome = found(List<Upgrade>) | impossible(DeadEnd)
 
-// Orders the upgrades of `members`, as if there were no other services.
-pub fn find_order(clashes: Clashes, members: [Int]) -> Outcome {
+// Orders the upgrades of `members`, as if there were no other services. It uses the `known` dead
+// ends and adds those that it finds. They hold for as long as no clash is removed.
+pub fn find_order(clashes: Clashes, members: [Int], edit known: List<DeadEnd>) -> Outcome {
   var search = Search(clashes, members)
+  for end in known {
+    if end.spans.all(span => search.state.spans[span.service] is not none) {
+      search.barriers.learn(end)
+    }
+  }
+
   loop {
     search.advance(members)
     if members.all(service => clashes.is_target(search.running(service))) {
@@ -22,13 +30,10 @@ pub fn find_order(clashes: Clashes, members: [Int]) -> Outcome {
     }
 
     end = widening.dead_end_around(search.barriers, search.state, members, search.order)
+    known.push(copy end)
+    if not search.back_out_of(end) { return :impossible(end) }
     search.barriers.learn(end)
-    if not search.back_out_of(end) { return :impossible(search.barriers.ends) }
   }
-}
-
-pub fn has_order(clashes: Clashes, members: [Int]) -> Bool {
-  find_order(clashes, members) is :found(_)
 }
 
 // Where the members end up if they upgrade until none can.

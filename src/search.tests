@@ -2,24 +2,25 @@ import ./fleet_file
 import ./model
 import ./safety
 
-// Searches the whole fleet, and expects the answer to pass its check.
-fn outcome_of(file: Str) -> Outcome {
+// Searches the whole fleet, and expects the answer to pass its check. It counts the dead ends too.
+fn outcome_of(file: Str) -> (Outcome, Int) {
   fleet = fleet_file.parse(file)
   table = Clashes(fleet)
-  outcome = find_order(table, table.services())
+  var ends = List<DeadEnd>()
+  outcome = find_order(table, table.services(), edit ends)
   match outcome {
     :found(order) => expect safety.check_order(fleet, order)
-    :impossible(ends) => expect dead_ends.check_impossible(fleet, ends)
+    :impossible(_) => expect dead_ends.check_impossible(fleet, ends)
   }
 
-  outcome
+  (outcome, ends.size)
 }
 
 test "an order is found whenever the model has one" {
   var found_count = 0
   for seed in 0..3000 {
     world = model.random_world(seed)
-    match outcome_of(world.file()) {
+    match outcome_of(world.file()).0 {
       :found(order) => {
         expect world.is_safe(order.map(upgrade => (upgrade.service, upgrade.to)))
         found_count += 1
@@ -48,7 +49,7 @@ fn trap(n: Int) -> Text {
 }
 
 test "upgrades that block others are undone, without trying every combination" {
-  expect outcome_of(List.filled_by(60, trap).join("")) is :found(order) and order.size == 180
+  expect outcome_of(List.filled_by(60, trap).join("")).0 is :found(order) and order.size == 180
 }
 
 test "a stuck ring is one dead end, however many patch releases could be tried" {
@@ -58,7 +59,7 @@ test "a stuck ring is one dead end, however many patch releases could be tried" 
     file.add("calls s{(n + 1) % 40} 2\n")
   }
 
-  expect outcome_of(file) is :impossible([_])
+  expect outcome_of(file) is (:impossible(_), 1)
 }
 
 test "a dead end may span a release that rejects its own copies" {
@@ -71,5 +72,5 @@ test "a dead end may span a release that rejects its own copies" {
       release 4
         calls db 2 || 4
     """
-  expect outcome_of(file) is :impossible(_)
+  expect outcome_of(file).0 is :impossible(_)
 }

@@ -1,3 +1,4 @@
+import ./dead_ends { DeadEnd }
 import ./fleet_file
 import ./model { Move, World }
 import ./search
@@ -22,7 +23,8 @@ test "the order stays safe, and has no stop left that could be skipped" {
   for seed in 0..3000 {
     world = model.random_world(seed, max_releases: 7)
     table = Clashes(fleet_file.parse(world.file()))
-    :found(order) = search.find_order(table, table.services()) else continue
+    var known = List<DeadEnd>()
+    :found(order) = search.find_order(table, table.services(), edit known) else continue
     moves = without_needless(table, order).map(upgrade => (upgrade.service, upgrade.to))
     expect world.is_safe(moves) and not has_needless_stop(world, moves)
     if moves.size < order.size { shortened_count += 1 }
