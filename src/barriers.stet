@@ -11,27 +11,34 @@ pub fn Region.set(edit self, span: Span) { @spans[span.service] = span }
 
 pub type Barriers {
   pub clashes: read Clashes,
-  pub readonly ends: List<DeadEnd> = [],
+  pub readonly ends: [DeadEnd],
   ends_by_pin: Map<Pin, List<Int>> = Map(),  // the ends that an upgrade to each release can enter
   // for each service, those that can enter an end that has it
   entrants: Map<Int, Set<Int>> = Map(),
 }
 
-pub fn Barriers.new(clashes: Clashes) -> Barriers { Barriers { clashes } }
+// A dead end only applies if all of its services are members.
+pub fn Barriers.new(clashes: Clashes, members: [Int], ends: [DeadEnd]) -> Barriers {
+  present = Set.of(members)
+  var barriers = Barriers { clashes, ends }
+  for position, end in ends {
+    if end.spans.all(span => present.has(span.service)) { barriers.index(end, position) }
+  }
 
-pub fn Barriers.learn(edit self, end: DeadEnd) {
+  barriers
+}
+
+fn Barriers.index(edit self, end: DeadEnd, position: Int) {
   // Upgrades only go forward, so none enters a span that begins at the current release.
   for span in end.spans.filter(span => span.low > 0) {
     for release in span.low..=span.high {
-      @ends_by_pin.get_or_insert(Pin { service: span.service, release }, []).push(@ends.size)
+      @ends_by_pin.get_or_insert(Pin { service: span.service, release }, []).push(position)
     }
 
     for other in end.spans {
       @entrants.get_or_insert(other.service, Set()).add(span.service)
     }
   }
-
-  @ends.push(end)
 }
 
 pub type Barrier = clash(service: Int) | dead_end(position: Int)

@@ -76,3 +76,10 @@ test "a service whose old and new copies can't mix waits for itself" {
 
       """
 }
+
+// These are too large for the model, but `plan` panics unless each answer passes its proved check.
+test "larger fleets get an answer" (seed: Int) {
+  set_time_limit(120s)
+  file = model.random_world(seed, max_services: 25, max_releases: 8).file()
+  expect not report_for(follow_advice(file, report_for(file))).starts_with("No safe order")
+}

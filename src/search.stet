@@ -1,9 +1,9 @@
 // Finds a safe order, or shows that there's none.
 //
 // It upgrades whatever it can until nothing can move. If that's short of the targets, it works out
-// which services hold each other back, records their releases as a dead end, and undoes upgrades
-// until it's out of that. Other services aren't part of the dead end, so their orders aren't tried
-// over and over. It never enters a known dead end, so each one is new, and the search ends.
+// which services hold each other back, records their releases as a dead end, and starts again.
+// Other services aren't part of the dead end, so their orders aren't tried over and over. It never
+// enters a known dead end, so each one is new, and the search ends.
 import ./barriers { Barriers, Region, Worklist }
 import ./clashes { Clashes }
 import ./dead_ends { DeadEnd, Span }
@@ -16,14 +16,8 @@ pub type Outcome = found(List<Upgrade>) | impossible(DeadEnd)
 // Orders the upgrades of `members`, as if there were no other services. It uses the `known` dead
 // ends and adds those that it finds. They hold for as long as no clash is removed.
 pub fn find_order(clashes: Clashes, members: [Int], edit known: List<DeadEnd>) -> Outcome {
-  var search = Search(clashes, members)
-  for end in known {
-    if end.spans.all(span => search.state.spans[span.service] is not none) {
-      search.barriers.learn(end)
-    }
-  }
-
   loop {
+    var search = Search(clashes, members, known)
     search.advance(members)
     if members.all(service => clashes.is_target(search.running(service))) {
       return :found(search.order)
@@ -31,14 +25,19 @@ pub fn find_order(clashes: Clashes, members: [Int], edit known: List<DeadEnd>) -
 
     end = widening.dead_end_around(search.barriers, search.state, members, search.order)
     known.push(copy end)
-    if not search.back_out_of(end) { return :impossible(end) }
-    search.barriers.learn(end)
+    if end.spans.all(span => span.low == 0) { return :impossible(end) }
+
+    // These services may be stuck by themselves, which is far quicker to learn without the others.
+    if end.spans.size < members.size {
+      outcome = find_order(clashes, end.services(), edit known)
+      if outcome is :impossible(_) { return outcome }
+    }
   }
 }
 
 // Where the members end up if they upgrade until none can.
 pub fn standstill(clashes: Clashes, members: [Int]) -> List<Pin> {
-  var search = Search(clashes, members)
+  var search = Search(clashes, members, [])
   search.advance(members)
   members.map(service => search.running(service))
 }
@@ -46,9 +45,9 @@ pub fn standstill(clashes: Clashes, members: [Int]) -> List<Pin> {
 // Each span of `state` has just the release that its service runs after `order`.
 type Search { barriers: Barriers, state: Region, order: List<Upgrade> = [] }
 
-fn Search.new(clashes: Clashes, members: [Int]) -> Search {
+fn Search.new(clashes: Clashes, members: [Int], known: [DeadEnd]) -> Search {
   var search = Search {
-    barriers: Barriers(clashes),
+    barriers: Barriers(clashes, members, known),
     state: Region { spans: clashes.neighbors.map(_ => none) },
   }
 
@@ -94,14 +93,4 @@ fn Search.upgrade(edit self, pin: Pin, edit pending: Worklist) {
 
   @run(pin)
   @barriers.wake(@state, pin.service, edit pending)
-}
-
-// Returns false if even the current versions are in the dead end.
-fn Search.back_out_of(edit self, end: DeadEnd) -> Bool {
-  while end.spans.all(span => @running(span.service).release >= span.low) {
-    last = @order.pop() else return false
-    @run(last.before())
-  }
-
-  true
 }

@@ -14,16 +14,19 @@ pub fn dead_end_around(
   held_count = members.count(service => barriers.is_held(standstill.span(service)))
   var trap = Trap { barriers, region: standstill, held_count }
 
-  // Taking in the latest upgrades first lets the search back out as far as possible.
+  // Let go of each service that isn't needed to hold the others.
+  for service in reverse members {
+    freed = Span { ..trap.region.span(service), high: barriers.clashes.target(service) }
+    if not trap.try_widen(freed) { trap.linchpins.add(service) }
+  }
+
+  // Take in the way here, latest upgrade first, to reach back toward the wrong turn.
   for upgrade in reverse order {
     span = trap.region.span(upgrade.service)
     if span.low == upgrade.to { trap.try_widen(Span { ..span, low: upgrade.from }) }
   }
 
-  for service in reverse members {
-    trap.try_widen(Span { ..trap.region.span(service), high: barriers.clashes.target(service) })
-  }
-
+  // Take in older releases that the order skipped.
   for service in reverse members {
     for low in reverse 0..trap.region.span(service).low {
       if not trap.try_widen(Span { ..trap.region.span(service), low }) { break }
@@ -34,24 +37,35 @@ pub fn dead_end_around(
 }
 
 // A region that no upgrade can leave. `held_count` of its services can't reach their targets.
-type Trap { barriers: read Barriers, region: Region, held_count: Int }
+type Trap {
+  barriers: read Barriers,
+  region: Region,
+  held_count: Int,
+  linchpins: Set<Int> = Set(),  // Freeing any of these services is known to free them all.
+}
 
 // Widens one span, and takes in every upgrade that's then open. If that would free all the
 // services, it changes nothing and returns false.
 fn Trap.try_widen(edit self, wider: Span) -> ignorable Bool {
   if wider == @region.span(wider.service) { return true }
 
-  var pending = Worklist(), replaced: List<Span> = [@swap_in(wider)]
-  @barriers.wake(@region, wider.service, edit pending)
+  var replaced: List<Span> = [@swap_in(wider)]
+  if @close_again(wider.service, edit replaced) { return true }
+  for span in reverse replaced { _ = @swap_in(span) }
+  false
+}
+
+fn Trap.close_again(edit self, widened: Int, edit replaced: List<Span>) -> Bool {
+  var pending = Worklist()
+  @barriers.wake(@region, widened, edit pending)
   while pending.pop() is some(service) {
     high = @barriers.farthest_open(@region, service) else continue
+    if high == @barriers.clashes.target(service) and @linchpins.has(service) { return false }
     replaced.push(@swap_in(Span { ..@region.span(service), high }))
     @barriers.wake(@region, service, edit pending)
   }
 
-  if @held_count > 0 { return true }
-  for span in reverse replaced { _ = @swap_in(span) }
-  false
+  @held_count > 0
 }
 
 // Returns the span that the service had before.
