@@ -18,12 +18,11 @@ pub type Verdict =
 pub fn plan(fleet: Fleet) -> Verdict {
   claim if result is :safe(order) { is_safe(fleet, order) }
   claim if result is :stuck(_, proposal) { is_safe(proposal.fleet, proposal.order) }
-  claim if result is :stuck(_, _) {
+  claim if result is not :safe(_) {
     every order: List<Upgrade> { not is_safe(fleet, order) }
   }
 
-  now = bad_calls(fleet, fleet.services.map(_ => 0))
-  at_target = bad_calls(fleet, fleet.services.map(service => service.releases.size - 1))
+  (now, at_target) = safety.bad_calls_at_ends(fleet)
   if not now.is_empty() or not at_target.is_empty() { return :unsupported(now, at_target) }
 
   table = Clashes(fleet)
@@ -42,17 +41,4 @@ pub fn plan(fleet: Fleet) -> Verdict {
       :stuck(choice.deadlocks, proposal)
     }
   }
-}
-
-fn bad_calls(fleet: Fleet, state: [Int]) -> List<BadCall> {
-  var found = List<BadCall>()
-  for service, release in state {
-    caller = Pin { service, release }
-    for call in fleet.release(caller).calls {
-      callee = Pin { service: call.service, release: state[call.service] }
-      if not safety.accepts(fleet, caller, callee) { found.push(BadCall { caller, callee }) }
-    }
-  }
-
-  found
 }

@@ -1,5 +1,5 @@
 // What it means for an order of upgrades to be safe, and a check that's proved to enforce it.
-import ./fleets { Fleet, Pin, Upgrade }
+import ./fleets { BadCall, Fleet, Pin, Upgrade }
 
 pub spec fn is_listed(fleet: Fleet, service: Int, release: Int) -> Bool {
   0 <= service < fleet.services.size and 0 <= release < fleet.services[service].releases.size
@@ -121,4 +121,53 @@ pub fn check_order(fleet: Fleet, order: [Upgrade]) -> Bool {
   }
 
   every service in 0..state.size { state[service] == fleet.target(service) }
+}
+
+// The calls that are unsupported among the current versions, and among the targets.
+pub fn bad_calls_at_ends(fleet: Fleet) -> (List<BadCall>, List<BadCall>) {
+  claim if not result.0.is_empty() or not result.1.is_empty() {
+    every order: List<Upgrade> { not is_safe(fleet, order) }
+  }
+
+  current = fleet.services.map(_ => 0)
+  targets = fleet.services.map(service => service.releases.size - 1)
+  prove every order: List<Upgrade> {
+    if is_safe(fleet, order) {
+      is_supported(fleet, current) and is_supported(fleet, targets)
+    }
+  } by {
+    if is_safe(fleet, order) {
+      passes_through(fleet, order, 0, current)
+      passes_through(fleet, order, order.size, targets)
+    }
+  }
+
+  (bad_calls(fleet, current), bad_calls(fleet, targets))
+}
+
+proof fn passes_through(fleet: Fleet, order: [Upgrade], done: Int, state: [Int]) {
+  require is_supported_at(fleet, order, done), state.size == fleet.services.size
+  require every service in 0..state.size { state[service] == running(order, done, service) }
+  claim is_supported(fleet, state)
+
+  prove every service in 0..state.size { is_live(order, done, service, state[service]) }
+}
+
+fn bad_calls(fleet: Fleet, state: [Int]) -> List<BadCall> {
+  claim result.is_empty() or not is_supported(fleet, state)
+
+  var found = List<BadCall>()
+  for service, release in state {
+    invariant found.is_empty() or not is_supported(fleet, state)
+
+    caller = Pin { service, release }
+    for call in fleet.release(caller).calls {
+      invariant found.is_empty() or not is_supported(fleet, state)
+
+      callee = Pin { service: call.service, release: state[call.service] }
+      if not accepts(fleet, caller, callee) { found.push(BadCall { caller, callee }) }
+    }
+  }
+
+  found
 }
