@@ -1,0 +1,40 @@
+#!/bin/sh
+# Runs the built program, $PROGRAM, on large fleets. It starts in an empty folder.
+set -eu
+
+# fleet SERVICES RELEASES CALLS BEHIND AHEAD
+# The services form a ring, and each calls the next CALLS. Release r works with the releases from
+# r - BEHIND to r + AHEAD.
+fleet() {
+  awk -v services="$1" -v releases="$2" -v calls="$3" -v behind="$4" -v ahead="$5" 'BEGIN {
+    for (s = 0; s < services; s++) {
+      printf "service s%d from 1 to %d\n", s, releases
+      for (r = 1; r <= releases; r++) {
+        printf "release %d\n", r
+        for (c = 1; c <= calls; c++)
+          printf "calls s%d >=%d <%d\n", (s + c) % services, r - behind, r + ahead + 1
+      }
+    }
+  }'
+}
+
+# expect_plan EXIT_CODE COUNT PATTERN
+# Plans standard input, and expects COUNT lines of the output to match.
+expect_plan() {
+  code=0
+  "$PROGRAM" - > out || code=$?
+  count=$(grep -c -- "$3" out) || true
+  if [ "$code" != "$1" ] || [ "$count" != "$2" ]; then
+    echo "expected exit code $1 and $2 lines with '$3', but got $code and $count"
+    exit 1
+  fi
+}
+
+# Neighbors can be one release apart, so 1,000 services climb ten releases together.
+fleet 1000 10 5 1 1 | expect_plan 0 1000 '-> 10$'
+
+# Each service needs the next to go first, and one bridge frees them all.
+fleet 1000 2 1 0 1 | expect_plan 1 1 '^Bridge release needed'
+
+# Neighbors have to match exactly, so every second service needs a bridge.
+fleet 200 2 1 0 0 | expect_plan 1 100 '^Bridge release needed'
