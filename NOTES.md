@@ -22,3 +22,17 @@
 6. A line that the tool can't understand is refused with its number, and never skipped.
 
 ## Other rules
+- Releases may be listed in any order. Those below the current version or above the target are
+  checked for mistakes, and otherwise ignored.
+- A file is refused if it has no services, calls an unlisted one, or lists a service, a release or a
+  release's call twice. Only the first mistake that's found is reported.
+- Names are case-sensitive, and have only ASCII letters, digits and `- _ . /`. Versions have no `v`
+  in front and no pre-release tag.
+- The same file always gives the same answer. It needn't have the fewest upgrades or bridges.
+- A cycle is shown where its services come to a stop if all other services are left aside. Every
+  bridge has a cycle shown, but it may break others that aren't.
+- A service gets at most one bridge. It goes to a caller where it can, since a caller can widen its
+  own ranges, and next to the service that's stuck with the most neighbors.
+- A bridge is numbered between two listed releases: the next patch, unless more of its callers
+  already admit another number. It's taken to call every service that either of those two calls.
+- A bridge's ranges list just the versions that are live beside it in the order that's printed.
