@@ -115,7 +115,6 @@ proof fn never_leaves(fleet: Fleet, ends: [DeadEnd], end: DeadEnd, order: [Upgra
   claim is_inside(end, order, done + 1) or any other in ends { is_inside(other, order, done + 1) }
 
   upgrade = order[done]
-  prove is_live(order, done, upgrade.service, upgrade.to)
   prove every span in end.spans {
     is_live(order, done, span.service, running(order, done, span.service))
       and not clashes_with_span(fleet, upgrade.service, upgrade.to, span)

@@ -107,7 +107,6 @@ pub fn check_order(fleet: Fleet, order: [Upgrade]) -> Bool {
     invariant is_state(fleet, state) and is_supported(fleet, state)
     invariant every service in 0..state.size { state[service] == running(order, done, service) }
     invariant every earlier in 0..done { is_supported_at(fleet, order, earlier) }
-    invariant every earlier in 0..done { moves_forward_at(fleet, order, earlier) }
 
     if state.get(upgrade.service) != upgrade.from { return false }
     if not upgrade.from < upgrade.to <= fleet.target(upgrade.service) { return false }
@@ -149,8 +148,6 @@ proof fn passes_through(fleet: Fleet, order: [Upgrade], done: Int, state: [Int])
   require is_supported_at(fleet, order, done), state.size == fleet.services.size
   require every service in 0..state.size { state[service] == running(order, done, service) }
   claim is_supported(fleet, state)
-
-  prove every service in 0..state.size { is_live(order, done, service, state[service]) }
 }
 
 fn bad_calls(fleet: Fleet, state: [Int]) -> List<BadCall> {
@@ -158,12 +155,8 @@ fn bad_calls(fleet: Fleet, state: [Int]) -> List<BadCall> {
 
   var found = List<BadCall>()
   for service, release in state {
-    invariant found.is_empty() or not is_supported(fleet, state)
-
     caller = Pin { service, release }
     for call in fleet.release(caller).calls {
-      invariant found.is_empty() or not is_supported(fleet, state)
-
       callee = Pin { service: call.service, release: state[call.service] }
       if not accepts(fleet, caller, callee) { found.push(BadCall { caller, callee }) }
     }
