@@ -40,7 +40,7 @@ fn main() -> u8 {
   if fleet.services.is_empty() { return complain(:bad_input, "the file lists no services") }
 
   verdict = planner.plan(fleet)
-  io.with_stdout(print => print(report.describe(fleet, verdict))) catch e {
+  io.write_stdout(report.describe(fleet, verdict)) catch e {
     return complain(:lost_output, "the output is incomplete: {e}")
   }
 

@@ -1,5 +1,5 @@
 // These tests run the real main on a simulated machine.
-import server/scenarios { CommandResult, run_command }
+import server/scenarios { CommandResult, run_command, start_command }
 
 const shop: [u8] = embed "../examples/shop.rollout"
 const stuck: [u8] = embed "../examples/stuck.rollout"
@@ -87,5 +87,17 @@ test "bad input exits with 2" with scenarios {
     }
 
     expect run_command("").exit_code == 2
+  })
+}
+
+test "an answer that nobody receives exits with 3, whatever it was" with scenarios {
+  input = each(shop, stuck)
+  with_tool(() => {
+    tool = start_command("-")
+    tool.close_output()
+    tool.type_bytes(input)
+    tool.close_input()
+    expect tool.wait_for_exit(1s) == 3
+    expect tool.stderr().starts_with("rollout: the output is incomplete: ")
   })
 }
