@@ -6,7 +6,7 @@ import ./clashes { Clashes }
 import ./dead_ends { DeadEnd }
 import ./deadlocks { Deadlock }
 import ./fleets { BadCall, Fleet, Pin, Upgrade }
-import ./safety { is_safe }
+import ./safety { current_state, is_safe, names_unsupported, target_state }
 import ./search
 import ./stops
 
@@ -20,6 +20,14 @@ pub fn plan(fleet: Fleet) -> Verdict {
   claim if result is :stuck(_, proposal) { is_safe(proposal.fleet, proposal.order) }
   claim if result is not :safe(_) {
     every order: List<Upgrade> { not is_safe(fleet, order) }
+  }
+
+  // Every call that's unsupported at either end is named, whatever the verdict, and no other is.
+  claim match result {
+    :unsupported(at_start, at_end) => names_unsupported(fleet, current_state(fleet), at_start)
+      and names_unsupported(fleet, target_state(fleet), at_end)
+    :safe(_) | :stuck(_, _) => names_unsupported(fleet, current_state(fleet), [])
+      and names_unsupported(fleet, target_state(fleet), [])
   }
 
   (now, at_target) = safety.bad_calls_at_ends(fleet)

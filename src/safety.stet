@@ -122,8 +122,32 @@ pub fn check_order(fleet: Fleet, order: [Upgrade]) -> Bool {
   every service in 0..state.size { state[service] == fleet.target(service) }
 }
 
+pub spec fn current_state(fleet: Fleet) -> [Int] { fleet.services.map(_ => 0) }
+
+pub spec fn target_state(fleet: Fleet) -> [Int] {
+  fleet.services.map(service => service.releases.size - 1)
+}
+
+spec fn runs_in(fleet: Fleet, state: [Int], pin: Pin) -> Bool {
+  is_listed(fleet, pin.service, pin.release) and state.get(pin.service) == pin.release
+}
+
+// A call is named if, and only if, both of its releases run in this state and it's unsupported.
+pub spec fn names_unsupported(fleet: Fleet, state: [Int], named: [BadCall]) -> Bool {
+  every call: BadCall { named.has(call) == is_unsupported_in(fleet, state, call) }
+}
+
+spec fn is_unsupported_in(fleet: Fleet, state: [Int], call: BadCall) -> Bool {
+  BadCall { caller, callee } = call
+  runs_in(fleet, state, caller)
+    and runs_in(fleet, state, callee)
+    and not may_call(fleet, caller.service, caller.release, callee.service, callee.release)
+}
+
 // The calls that are unsupported among the current versions, and among the targets.
 pub fn bad_calls_at_ends(fleet: Fleet) -> (List<BadCall>, List<BadCall>) {
+  claim names_unsupported(fleet, current_state(fleet), result.0)
+  claim names_unsupported(fleet, target_state(fleet), result.1)
   claim if not result.0.is_empty() or not result.1.is_empty() {
     every order: List<Upgrade> { not is_safe(fleet, order) }
   }
@@ -151,16 +175,37 @@ proof fn passes_through(fleet: Fleet, order: [Upgrade], done: Int, state: [Int])
 }
 
 fn bad_calls(fleet: Fleet, state: [Int]) -> List<BadCall> {
+  claim names_unsupported(fleet, state, result)
   claim result.is_empty() or not is_supported(fleet, state)
 
   var found = List<BadCall>()
   for service, release in state {
+    invariant every bad in found { is_unsupported_in(fleet, state, bad) }
+    invariant has_all_before(fleet, state, service, found)
+
     caller = Pin { service, release }
-    for call in fleet.release(caller).calls {
+    calls = fleet.release(caller).calls
+    for done, call in calls {
+      invariant every bad in found { is_unsupported_in(fleet, state, bad) }
+      invariant has_all_before(fleet, state, service, found)
+      invariant every earlier in calls[..done] {
+        every bad: BadCall {
+          if bad.caller == caller and bad.callee.service == earlier.service {
+            found.has(bad) or not is_unsupported_in(fleet, state, bad)
+          }
+        }
+      }
+
       callee = Pin { service: call.service, release: state[call.service] }
       if not accepts(fleet, caller, callee) { found.push(BadCall { caller, callee }) }
     }
   }
 
   found
+}
+
+spec fn has_all_before(fleet: Fleet, state: [Int], service: Int, found: [BadCall]) -> Bool {
+  every bad: BadCall {
+    if bad.caller.service < service and is_unsupported_in(fleet, state, bad) { found.has(bad) }
+  }
 }
