@@ -5,6 +5,29 @@ pub type Version {
   pub readonly text: Text,       // as the user wrote it
   pub readonly rank: List<Int>,  // the numbers without trailing zeros, which is what's compared
 }
+  claim every number in @rank { number >= 0 }
+  claim @rank.last() != 0
+
+// The claims read a version as its numbers, followed by zeros forever.
+spec fn number_at(numbers: [Int], at: Int) -> Int { numbers.get(at) else 0 }
+
+spec fn agree_before(a: [Int], b: [Int], end: Int) -> Bool {
+  every at in 0..end { number_at(a, at) == number_at(b, at) }
+}
+
+spec fn is_same(a: [Int], b: [Int]) -> Bool { agree_before(a, b, max(a.size, b.size)) }
+
+// The first number that differs decides.
+spec fn is_older(a: [Int], b: [Int]) -> Bool {
+  any at in 0..max(a.size, b.size) {
+    agree_before(a, b, at) and number_at(a, at) < number_at(b, at)
+  }
+}
+
+pub proof fn ranks_compare_by_number(a: Version, b: Version) {
+  claim (a.rank == b.rank) == is_same(a.rank, b.rank)
+  claim (a.rank < b.rank) == is_older(a.rank, b.rank)
+}
 
 fn parse_numbers(text: Str) -> List<Int>? {
   var numbers = List<Int>()
@@ -13,6 +36,9 @@ fn parse_numbers(text: Str) -> List<Int>? {
 }
 
 fn version_of(text: Str, take numbers: List<Int>) -> Version {
+  require every number in numbers { number >= 0 }
+  claim is_same(result.rank, old numbers)
+
   while numbers.last() is some(0) { _ = numbers.pop() }
   Version { text, rank: numbers }
 }
@@ -32,7 +58,26 @@ type Condition =
   | compared(Comparison, Version)
   | begins_with(List<Int>)  // 1.4.x, or with no numbers, *
 
+// The table of ranges in README.md.
+spec fn meets(version: [Int], condition: Condition) -> Bool {
+  match condition {
+    :compared(:at_least, bound) => is_older(bound.rank, version) or is_same(version, bound.rank)
+    :compared(:at_most, bound) => is_older(version, bound.rank) or is_same(version, bound.rank)
+    :compared(:above, bound) => is_older(bound.rank, version)
+    :compared(:below, bound) => is_older(version, bound.rank)
+    :compared(:exactly, bound) => is_same(version, bound.rank)
+    :begins_with(numbers) => agree_before(version, numbers, numbers.size)
+  }
+}
+
 fn Condition.admits(self, version: Version) -> Bool {
+  claim result == meets(version.rank, self)
+
+  proof if self is :compared(_, bound) {
+    ranks_compare_by_number(version, bound)
+    ranks_compare_by_number(bound, version)
+  }
+
   match self {
     :compared(:at_least, bound) => version.rank >= bound.rank
     :compared(:at_most, bound) => version.rank <= bound.rank
@@ -59,6 +104,10 @@ fn parse_condition(word: Str) -> Condition? {
 pub type VersionRange { pub readonly text: Text, alternatives: List<List<Condition>> }
 
 pub fn VersionRange.admits(self, version: Version) -> Bool {
+  claim result == any conditions in @alternatives {
+    every condition in conditions { meets(version.rank, condition) }
+  }
+
   @alternatives.any(conditions => conditions.all(condition => condition.admits(version)))
 }
 
@@ -85,6 +134,9 @@ fn is_bound(condition: Condition) -> Bool {
 // The range that admits just these versions.
 pub fn range_of(listed: [Version]) -> VersionRange {
   require not listed.is_empty()
+  claim every other: Version {
+    result.admits(other) == any version in listed { other.rank == version.rank }
+  }
 
   VersionRange {
     text: listed.map(version => version.text).join(" || "),
@@ -93,6 +145,10 @@ pub fn range_of(listed: [Version]) -> VersionRange {
 }
 
 pub fn VersionRange.widen(edit self, version: Version) {
+  claim every other: Version {
+    @admits(other) == ((old self).admits(other) or other.rank == version.rank)
+  }
+
   @text.add(" || {version.text}")
   @alternatives.push([:compared(:exactly, version)])
 }
@@ -100,6 +156,7 @@ pub fn VersionRange.widen(edit self, version: Version) {
 // The next patch after `low`, or if that isn't below `high`, a version with more numbers.
 pub fn just_after(low: Version, high: Version) -> Version {
   require low.rank < high.rank
+  claim low.rank < result.rank < high.rank
 
   var base = copy low.rank
   base.grow_to(3, 0)
@@ -117,19 +174,30 @@ pub fn just_after(low: Version, high: Version) -> Version {
 
 // A version strictly between two others, which as many of these ranges as possible admit.
 pub fn best_between(low: Version, high: Version, ranges: [VersionRange]) -> Version {
+  require low.rank < high.rank
+  claim low.rank < result.rank < high.rank
+
   // A range can only begin to admit versions at one of its bounds, or just after it.
   var points: List<Version> = [low, high]
   for range in ranges {
+    invariant every point in points { low.rank <= point.rank <= high.rank }
+
     for conditions in range.alternatives {
+      invariant every point in points { low.rank <= point.rank <= high.rank }
+
       points.append(conditions.map(bound_of).filter(bound => low.rank < bound.rank < high.rank))
     }
   }
 
   points.sort_by(point => point.rank[..])
   points.dedup_by(point => point.rank[..])
+  prove every point in points { low.rank <= point.rank <= high.rank }
 
   var candidates = List<Version>()
   for at in 0..points.size - 1 {
+    invariant every candidate in candidates { low.rank < candidate.rank < high.rank }
+    invariant at == 0 or low.rank < points[at].rank
+
     if at > 0 { candidates.push(points[at]) }
     candidates.push(just_after(points[at], points[at + 1]))
   }
