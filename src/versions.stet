@@ -29,7 +29,21 @@ pub proof fn ranks_compare_by_number(a: Version, b: Version) {
   claim (a.rank < b.rank) == is_older(a.rank, b.rank)
 }
 
+// The text is these numbers in decimal, joined by dots. Either may have more zeros at its end.
+spec fn spells(text: [u8], numbers: [Int]) -> Bool { is_same(numbers, numbers_in(text)) }
+
+spec fn numbers_in(text: [u8]) -> [Int] { text.parts('.').map(part => value_of_digits(part, 10)) }
+
+spec fn is_numbers(text: [u8]) -> Bool {
+  every part in text.parts('.') {
+    part.size > 0 and (every c in part { '0' <= c <= '9' }) and value_of_digits(part, 10) < 1 << 63
+  }
+}
+
 fn parse_numbers(text: Str) -> List<Int>? {
+  claim (result is not none) == is_numbers(text)
+  claim if result is some(found) { found == numbers_in(text) }
+
   var numbers = List<Int>()
   for part in text.split('.') { numbers.push(try Int.of(try part.to_u64())) }
   numbers
@@ -43,7 +57,12 @@ fn version_of(text: Str, take numbers: List<Int>) -> Version {
   Version { text, rank: numbers }
 }
 
-pub fn parse_version(text: Str) -> Version? { version_of(text, try parse_numbers(text)) }
+pub fn parse_version(text: Str) -> Version? {
+  claim (result is not none) == is_numbers(text)
+  claim if result is some(version) { version.text == text and spells(text, version.rank) }
+
+  version_of(text, try parse_numbers(text))
+}
 
 // A sign comes before any that it begins with, so that the first match is the right one.
 table Comparison | sign: Str {
@@ -88,7 +107,42 @@ fn Condition.admits(self, version: Version) -> Bool {
   }
 }
 
+// Whether one word of a range, as the user wrote it, admits the version.
+spec fn word_admits(word: [u8], version: [Int]) -> Bool {
+  opaque
+  if word == "*" { return true }
+  if word.ends_with(".x") {
+    series = numbers_in(word[..word.size - 2])
+    return agree_before(version, series, series.size)
+  }
+
+  if word.starts_with(">=") {
+    return is_older(numbers_in(word[2..]), version) or spells(word[2..], version)
+  }
+
+  if word.starts_with("<=") {
+    return is_older(version, numbers_in(word[2..])) or spells(word[2..], version)
+  }
+
+  if word.starts_with(">") { return is_older(numbers_in(word[1..]), version) }
+  if word.starts_with("<") { return is_older(version, numbers_in(word[1..])) }
+  spells(if word.starts_with("=") { word[1..] } else { word }, version)
+}
+
+spec fn means(word: [u8], condition: Condition) -> Bool {
+  every version: Version {
+    meets(version.rank, condition) == word_admits(word, version.rank)
+  }
+}
+
+spec fn all_mean(alternative: [u8], conditions: [Condition]) -> Bool {
+  words = alternative.word_list()
+  conditions.size == words.size and every at, word in words { means(word, conditions[at]) }
+}
+
 fn parse_condition(word: Str) -> Condition? {
+  claim if result is some(condition) { means(word, condition) }
+
   if word == "*" { return :begins_with([]) }
   if word.strip_suffix(".x") is some(series) { return :begins_with(try parse_numbers(series)) }
   for comparison in Comparison.all {
@@ -113,10 +167,28 @@ pub fn VersionRange.admits(self, version: Version) -> Bool {
 
 // Reads a range such as ">=1.2 <3 || 4.x".
 pub fn parse_range(text: Str) -> VersionRange? {
+  claim if result is some(range) {
+    every version: Version {
+      range.admits(version) == any alternative in text.text_parts("||") {
+        every word in alternative.word_list() { word_admits(word, version.rank) }
+      }
+    }
+  }
+
   var alternatives = List<List<Condition>>()
-  for alternative in text.split_text("||") {
+  for done, alternative in text.split_text("||") {
+    invariant alternatives.size == done
+    invariant every at in 0..done { all_mean(text.text_parts("||")[at], alternatives[at]) }
+
+    words = alternative.words().list()
     var conditions = List<Condition>()
-    for word in alternative.words() { conditions.push(try parse_condition(word)) }
+    for count, word in words {
+      invariant conditions.size == count
+      invariant every at in 0..count { means(words[at], conditions[at]) }
+
+      conditions.push(try parse_condition(word))
+    }
+
     if conditions.is_empty() { return none }
 
     // Whoever writes "1.0 2.0" means either of them, and would get a range that admits neither.
