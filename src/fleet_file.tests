@@ -1,3 +1,5 @@
+import ./listings
+
 const sample = """
   # The storefront
   service web from 1.0 to 1.10
@@ -54,9 +56,84 @@ test "a bad release or call is refused with its line" {
   expect refusal(['\n', 0xff]) == "2: this line isn't UTF-8"
 }
 
-test "a damaged file is read, or refused with one of its lines" (position: u16, byte: u8?) {
+// Expects the program to read all that the plain reader does, or to refuse a line that's really
+// bad. Returns whether the file was accepted.
+fn expect_same_reading(file: [u8]) -> ignorable Bool {
+  listing = listings.read(file)
+  fleet = parse(file) catch mistake {
+    expect listing.bad_lines.has(mistake.line)
+    return false
+  }
+
+  expect listing.bad_lines == []
+  expect fleet.services.map(service => copy service.name)
+    == listing.services.map(entry => copy entry.name)
+  for at, service in fleet.services {
+    releases = service.releases.map(release => listings.Listed {
+      version: release.version.text,
+      calls: Map.of(
+        release.calls,
+        call => (copy fleet.services[call.service].name, copy call.range.text),
+      ),
+    })
+
+    expect releases == listing.services[at].rollout()
+  }
+
+  true
+}
+
+test "a damaged file is read in full, or refused with a bad line" (position: u16, byte: u8?) {
   var file = copy sample.bytes
   at = Int(position) % file.size
   if byte is some(new) { file[at] = new } else { file.truncate(at) }
-  _ = parse(file) catch mistake { expect 1 <= mistake.line <= file.split('\n').count() }
+  expect_same_reading(file)
+}
+
+test "no slip of one character gets a line skipped" {
+  var accepted_count = 0
+  for at in 0..sample.size {
+    (before, after) = (sample[..at], sample[at..])
+    for typed in [
+      "",
+      " ",
+      "\t",
+      "\n",
+      "\r",
+      "#",
+      "0",
+      "7",
+      "x",
+      ".",
+      "|",
+      "=",
+      "*",
+      "\u{0}",
+      "\u{a0}",
+    ] {
+      if expect_same_reading("{before}{typed}{after[1..]}") { accepted_count += 1 }
+      expect_same_reading("{before}{typed}{after}")
+    }
+  }
+
+  expect accepted_count > 500
+}
+
+test "a stray line is read or refused, wherever it is" {
+  stray = each(
+    "oops",
+    "calls",
+    "calls db 1",
+    "calls db 1 2",
+    "calls cache 1",
+    "release",
+    "release 1.5",
+    "release 3 4",
+    "service",
+    "service cache at 1",
+  )
+  lines = sample.lines()
+  for at in 0..=lines.size {
+    expect_same_reading("{lines[..at].join("\n")}\n{stray}\n{lines[at..].join("\n")}")
+  }
 }

@@ -1,0 +1,134 @@
+// A slow and obvious reader of the file format in README.md, which shares no code with the program.
+// It keeps versions and ranges as text.
+
+pub data Listing { services: List<Entry> = [], bad_lines: List<Int> = [] }
+pub data Entry { line: Int, name: Text, current: Text, target: Text, releases: List<Listed> = [] }
+
+// `calls` has a range for each service's name.
+pub data Listed { version: Text, calls: Map<Text, Text> = Map() }
+
+fn is_version(word: Str) -> Bool {
+  word.split('.').all(part => part.bytes.all(c => c.is_digit()) and part.to_int() is not none)
+}
+
+// A version's numbers, padded with zeros to a length that no test reaches.
+pub fn numbers(version: Str) -> [Int; 8] {
+  var padded = [0; 8]
+  for at, part in version.split('.').list() {
+    padded[at] = part.to_int() else panic("not a number")
+  }
+
+  padded
+}
+
+// Splits ">=1.2" into ">=" and "1.2".
+fn sign_and_rest(word: Str) -> (Str, Str) {
+  size = word.bytes.find_where(c => not "<=>".has(c)) else word.size
+  (word[..size], word[size..])
+}
+
+fn is_alternative(text: Str) -> Bool {
+  words = text.words().list()
+  not words.is_empty() and words.all(word => {
+    (sign, rest) = sign_and_rest(word)
+    match sign {
+      "<" | "<=" | ">" | ">=" => is_version(rest)
+      "=" => words.size == 1 and is_version(rest)
+      "" => words.size == 1 and (rest == "*" or is_version(rest.trim_suffix(".x")))
+      else => false
+    }
+  })
+}
+
+pub fn admits(range: Str, version: Str) -> Bool {
+  own = numbers(version)
+  range.split_text("||").any(alternative => alternative.words().all(word => {
+    if word == "*" { return true }
+    if word.strip_suffix(".x") is some(series) {
+      return own.starts_with(numbers(series)[..series.split('.').count()])
+    }
+
+    (sign, rest) = sign_and_rest(word)
+    bound = numbers(rest)
+    if own == bound {
+      sign == "" or sign.has('=')
+    } else {
+      sign.has(if own < bound { '<' } else { '>' })
+    }
+  }))
+}
+
+// Unlike the program, this goes on past a bad line, to list them all.
+pub fn read(file: [u8]) -> Listing {
+  var listing = Listing {}, callees = Map<Int, Text>()
+  for at, bytes in (file.strip_prefix("\u{feff}") else file).split('\n').list() {
+    if bytes.utf8() is some(line) and not line.trim_end().has('\r') {
+      words = line.cut('#').0.words().list()
+      if words is ["calls", callee, ..] { callees[at + 1] = callee }
+      if listing.add_line(at + 1, words) { continue }
+    }
+
+    listing.bad_lines.push(at + 1)
+  }
+
+  for line, callee in callees {
+    if not listing.services.any(entry => entry.name == callee) { listing.bad_lines.push(line) }
+  }
+
+  for entry in listing.services {
+    if not (entry.has(entry.current) and entry.has(entry.target)) {
+      listing.bad_lines.push(entry.line)
+    }
+  }
+
+  listing
+}
+
+fn Listing.add_line(edit self, line: Int, words: [Str]) -> Bool {
+  match words {
+    [] => true
+    ["service", name, "from", current, "to", target] => @add(Entry { line, name, current, target })
+    ["service", name, "at", current] => @add(Entry { line, name, current, target: current })
+    ["release", version] => {
+      edit entry = @services.last() else return false
+      if not is_version(version) or entry.has(version) { return false }
+      entry.releases.push(Listed { version })
+      true
+    }
+    ["calls", callee, ..] => {
+      edit entry = @services.last() else return false
+      edit release = entry.releases.last() else return false
+      range = words[2..].join(" ")
+      if release.calls.has(callee) or not range.split_text("||").all(is_alternative) {
+        return false
+      }
+
+      release.calls[callee] = range
+      true
+    }
+    else => false
+  }
+}
+
+fn Listing.add(edit self, take entry: Entry) -> Bool {
+  is_valid = entry.name.bytes.all(
+    c => c is 'a'..='z' | 'A'..='Z' | '0'..='9' | '-' | '_' | '.' | '/'
+  )
+    and @services.all(other => other.name != entry.name)
+    and is_version(entry.current)
+    and is_version(entry.target)
+    and numbers(entry.current) <= numbers(entry.target)
+  if is_valid { @services.push(entry) }
+  is_valid
+}
+
+fn Entry.has(self, version: Str) -> Bool {
+  @releases.any(release => numbers(release.version) == numbers(version))
+}
+
+// The releases from the current one to the target, in order.
+pub fn Entry.rollout(self) -> List<Listed> {
+  @releases
+    .filter(release => numbers(@current) <= numbers(release.version) <= numbers(@target))
+    .sorted_by(release => numbers(release.version))
+}
