@@ -35,4 +35,6 @@
   own ranges, and next to the service that's stuck with the most neighbors.
 - A bridge is numbered between two listed releases: the next patch, unless more of its callers
   already admit another number. It's taken to call every service that either of those two calls.
+- The next patch after 1.4 is 1.4.1, and after 1.4.1.7 it's 1.4.1.8. If that isn't below the next
+  release, the bridge gets more numbers, as in 1.4.0.1.
 - A bridge's ranges list just the versions that are live beside it in the order that's printed.

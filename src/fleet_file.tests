@@ -1,3 +1,4 @@
+import ./drawn_files
 import ./listings
 
 const sample = """
@@ -81,6 +82,10 @@ fn expect_same_reading(file: [u8]) -> ignorable Bool {
   }
 
   true
+}
+
+test "a drawn file is read in full" {
+  for seed in 0..1000 { expect expect_same_reading(drawn_files.random_file(seed)) }
 }
 
 test "a damaged file is read in full, or refused with a bad line" (position: u16, byte: u8?) {

@@ -249,7 +249,7 @@ pub fn best_between(low: Version, high: Version, ranges: [VersionRange]) -> Vers
   require low.rank < high.rank
   claim low.rank < result.rank < high.rank
 
-  // A range can only begin to admit versions at one of its bounds, or just after it.
+  // A range can only begin or cease to admit versions at one of its bounds, or just after it.
   var points: List<Version> = [low, high]
   for range in ranges {
     invariant every point in points { low.rank <= point.rank <= high.rank }
@@ -257,7 +257,9 @@ pub fn best_between(low: Version, high: Version, ranges: [VersionRange]) -> Vers
     for conditions in range.alternatives {
       invariant every point in points { low.rank <= point.rank <= high.rank }
 
-      points.append(conditions.map(bound_of).filter(bound => low.rank < bound.rank < high.rank))
+      points.append(
+        conditions.flat_map(bounds_of).filter(bound => low.rank < bound.rank < high.rank)
+      )
     }
   }
 
@@ -265,7 +267,8 @@ pub fn best_between(low: Version, high: Version, ranges: [VersionRange]) -> Vers
   points.dedup_by(point => point.rank[..])
   prove every point in points { low.rank <= point.rank <= high.rank }
 
-  var candidates = List<Version>()
+  // The first candidate wins a tie.
+  var candidates: List<Version> = [just_after(low, high)]
   for at in 0..points.size - 1 {
     invariant every candidate in candidates { low.rank < candidate.rank < high.rank }
     invariant at == 0 or low.rank < points[at].rank
@@ -278,9 +281,18 @@ pub fn best_between(low: Version, high: Version, ranges: [VersionRange]) -> Vers
     else panic("there's a version between any two")
 }
 
-fn bound_of(condition: Condition) -> Version {
+// The bounds of 1.4.x are 1.4.0 and 1.5.0.
+fn bounds_of(condition: Condition) -> List<Version> {
   match condition {
-    :compared(_, bound) => bound
-    :begins_with(numbers) => version_of((numbers + [0]).map(n => "{n}").join("."), numbers)
+    :compared(_, bound) => [bound]
+    :begins_with(series) => {
+      last = series.last() else return []
+      next = last.checked_add(1) else return [start_of(series)]
+      [start_of(series), start_of(series[..series.size - 1] + [next])]
+    }
   }
+}
+
+fn start_of(series: [Int]) -> Version {
+  version_of((series + [0]).map(n => "{n}").join("."), series)
 }

@@ -1,3 +1,7 @@
+import random
+import ./drawn_files { random_range, sample_versions }
+import ./listings { numbers }
+
 fn version(text: Str) -> Version { parse_version(text) else panic("not a version") }
 fn range(text: Str) -> VersionRange { parse_range(text) else panic("not a range") }
 
@@ -53,10 +57,48 @@ fn between(low: Str, high: Str, ranges: [Str] = []) -> Text {
 test "a new version is the next patch, unless more ranges admit another" {
   expect between("1.4.2", "2") == "1.4.3"
   expect between("1", "2", ["1.x", "2.x", "*"]) == "1.0.1"
+  expect between("1", "2", ["<=1.0.1"]) == "1.0.1"
+  expect between("1.4.2", "2", ["1.4.2.x"]) == "1.4.2.1"
+  expect between("1", "2", ["1.9223372036854775807.x"]) == "1.9223372036854775807.0"
   expect between("1.4.2", "1.4.3") == "1.4.2.1"
   expect between("1", "1.0.0.1") == "1.0.0.0.1"
   expect between("1.0.9223372036854775807", "2") == "1.0.9223372036854775807.1"
   expect between("1.4", "2.3", ["2.x"]) == "2.0"
   expect between("1.4", "2", ["<2", ">=1.9"]) == "1.9"
   expect between("1.4", "2", [">1.9", "<1.9.1"]) == "1.9.0.1"
+}
+
+test "a drawn range is accepted, and admits what the plain reader says" {
+  var rng = random.new(1)
+  for _ in 0..500 {
+    text = random_range(edit rng, sample_versions)
+    for word in sample_versions {
+      expect range(text).admits(version(word)) == listings.admits(text, word)
+    }
+  }
+}
+
+test "no number suits more ranges than the one that's chosen, and the next patch wins a tie" {
+  rivals =
+    sample_versions.flat_map(word => ["", ".1", ".5", ".0.0.0.1"].map(tail => "{word}{tail}"))
+  for seed in 0..1000 {
+    var rng = random.new(seed)
+    gap = rng.sample(sample_versions, 2).sorted_by(word => numbers(word))
+    (low, high) = (numbers(gap[0]), numbers(gap[1]))
+    ranges = List.filled_by(rng.below(5), _ => random_range(edit rng, sample_versions))
+    chosen = best_between(version(gap[0]), version(gap[1]), ranges.map(text => range(text)))
+    expect chosen == version(chosen.text) and low < numbers(chosen.text) < high
+
+    best = ranges.count(text => listings.admits(text, chosen.text))
+    ending = if low[3] == 0 { "{low[2] + 1}" } else { "{low[2]}.{low[3] + 1}" }
+    next_patch = "{low[0]}.{low[1]}.{ending}"
+    for rival in [copy next_patch] + rivals {
+      if not low < numbers(rival) < high { continue }
+      count = ranges.count(text => listings.admits(text, rival))
+      expect count <= best
+      if rival == next_patch and count == best {
+        expect numbers(chosen.text) == numbers(next_patch)
+      }
+    }
+  }
 }
