@@ -1,5 +1,6 @@
 // A slow and obvious reader of the file format in README.md, which shares no code with the program.
 // It keeps versions and ranges as text.
+import ./model { World }
 
 pub data Listing { services: List<Entry> = [], bad_lines: List<Int> = [] }
 pub data Entry { line: Int, name: Text, current: Text, target: Text, releases: List<Listed> = [] }
@@ -131,4 +132,62 @@ pub fn Entry.rollout(self) -> List<Listed> {
   @releases
     .filter(release => numbers(@current) <= numbers(release.version) <= numbers(@target))
     .sorted_by(release => numbers(release.version))
+}
+
+pub fn Listing.position(self, name: Str) -> Int {
+  @services.find_where(entry => entry.name == name) else panic("no such service")
+}
+
+pub fn Listing.entry(self, name: Str) -> edit Entry { @services[@position(name)] }
+
+pub fn Listing.world(self) -> World {
+  rollouts = @services.map(entry => entry.rollout())
+  services = rollouts.map(releases => releases.map(release => {
+    var accepted = Map<Int, List<Int>>()
+    for name, range in release.calls {
+      callee = @position(name)
+      accepted[callee] = []
+      for at, called in rollouts[callee] {
+        if admits(range, called.version) { accepted[callee].push(at) }
+      }
+    }
+
+    accepted
+  }))
+
+  World { services }
+}
+
+// A release as a report names it.
+pub data Label { service: Text, version: Text }
+
+pub fn Listing.release(self, label: Label) -> edit Listed {
+  @entry(label.service).releases.first_where(release => release.version == label.version)
+    else panic("no such release")
+}
+
+pub fn Listing.current(self) -> List<Label> {
+  @services.map(entry => Label { service: entry.name, version: entry.rollout()[0].version })
+}
+
+pub fn Listing.targets(self) -> List<Label> {
+  @services.map(entry => Label {
+    service: entry.name,
+    version: entry.rollout().reversed()[0].version,
+  })
+}
+
+// The unsupported calls among these releases, in a report's words.
+pub fn Listing.complaints(self, live: [Label]) -> List<Text> {
+  var found = List<Text>()
+  for caller in live {
+    for name, range in @release(caller).calls {
+      for callee in live {
+        if callee.service != name or admits(range, callee.version) { continue }
+        found.push("{caller.service} {caller.version} needs {name} {range}, not {callee.version}")
+      }
+    }
+  }
+
+  found
 }

@@ -1,9 +1,36 @@
+import ./drawn_files
 import ./fleet_file
 import ./model
+import ./read_back { Answer }
 
 fn report_for(file: Str) -> Text {
   fleet = fleet_file.parse(file)
   describe(fleet, planner.plan(fleet))
+}
+
+test "the report on a drawn file is true, as it's printed" {
+  set_time_limit(120s)
+  var counts = Map<Answer, Int>()
+  for seed in 0..2000 {
+    file = drawn_files.random_file(seed)
+    counts.increment(read_back.expect_true(file, report_for(file)))
+  }
+
+  for answer in Answer.all { expect counts[answer] > 100 }
+}
+
+test "the report on a model's file is true, as it's printed" {
+  set_time_limit(120s)
+  for seed in 0..1000 {
+    file = model.random_world(seed).file()
+    read_back.expect_true(file, report_for(file))
+  }
+}
+
+// `stet test --for` gives this one new seeds.
+test "the report is true for any seed" (seed: Int) {
+  file = drawn_files.random_file(seed)
+  read_back.expect_true(file, report_for(file))
 }
 
 fn find_line(lines: [Text], from: Int, start: Str) -> Int {
