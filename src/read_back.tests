@@ -1,6 +1,6 @@
 // Reads a report as a release engineer would, and holds it against the file. It uses none of the
 // program's code.
-import ./listings { Label, Listing, numbers }
+import ./listings { Label, Listed, Listing, numbers }
 
 pub type Answer = nothing_to_do | safe | unsupported | stuck
 
@@ -21,14 +21,18 @@ pub fn expect_true(file: Str, report: Str) -> ignorable Answer {
     return :nothing_to_do
   }
 
-  lines = report.lines()
-  if listing.world().has_safe_order() {
-    expect lines[0] == "Safe order, {(lines.size - 1).with_noun("upgrade")}:"
-    replay(listing, lines[1..])
-    return :safe
+  (amended, bridges) = expect_order_works(listing, report)
+  expect bridges.is_empty() == listing.world().has_safe_order()
+  if bridges.is_empty() { return :safe }
+
+  in_cycles = paragraphs(report, "Cycle: ").flat_map(text => expect_stuck(listing, text.lines()))
+  for bridge in bridges {
+    expect in_cycles.has(bridge.service)
+    var without = copy amended
+    without.entry(bridge.service).releases.retain(release => release.version != bridge.version)
+    expect not without.world().has_safe_order()
   }
 
-  expect lines[0] == "No safe order exists among the listed releases."
   :stuck
 }
 
@@ -37,9 +41,42 @@ fn complaint_list(which: Str, complaints: [Text]) -> Text {
   "\nAt the {which} versions:\n  {complaints.join("\n  ")}\n"
 }
 
-// Carries out a printed order, and expects rules 1 and 2 of NOTES.md to hold.
-fn replay(listing: Listing, rows: [Str]) {
-  var state = listing.current()
+fn paragraphs(report: Str, start: Str) -> List<Text> {
+  report.split_text("\n\n").filter(text => text.starts_with(start)).map(text => copy text)
+}
+
+// Follows any advice in the report, and then its order. This needs no search, so the fleet may be
+// large. Returns the edited file and its bridges.
+pub fn expect_order_works(listing: Listing, report: Str) -> ignorable (Listing, List<Label>) {
+  lines = report.lines()
+  if lines[0] != "No safe order exists among the listed releases." {
+    expect lines[0] == "Safe order, {(lines.size - 1).with_noun("upgrade")}:"
+    replay(listing, lines[1..], [])
+    return (listing, [])
+  }
+
+  var amended = copy listing
+  advice = paragraphs(report, "Bridge release needed: ")
+  bridges = advice.map(text => follow(edit amended, text.lines()))
+  expect not bridges.is_empty()
+  expect Set.of(bridges.map(bridge => copy bridge.service)).size == bridges.size
+
+  [order] = paragraphs(report, "Once ") else panic("expected one order")
+  periods = replay(amended, order.lines()[1..], bridges)
+  for at, bridge in bridges {
+    beside = Set.of(periods.filter(live => live.has(bridge)).flatten())
+      .keys()
+      .sorted_by(label => (amended.position(label.service), numbers(label.version)))
+    expect_duties(amended, bridge, beside, advice[at])
+  }
+
+  (amended, bridges)
+}
+
+// Carries out a printed order, and expects rules 1 and 2 of NOTES.md to hold. Returns what's live
+// during each upgrade.
+fn replay(listing: Listing, rows: [Str], bridges: [Label]) -> ignorable List<List<Label>> {
+  var state = listing.current(), periods = List<List<Label>>()
   targets = listing.targets()
   for at, row in rows {
     words = row.words().list()
@@ -47,10 +84,112 @@ fn replay(listing: Listing, rows: [Str]) {
     next = Label { service, version: to }
     position = listing.position(service)
     expect number == "{at + 1}." and from == state[position].version and numbers(from) < numbers(to)
-    expect words[5..].join(" ") == if targets.has(next) { "" } else { "(intermediate stop)" }
-    expect listing.complaints((copy state) + [next]) == []
+    remark = if bridges.has(next) { "(bridge)" } else { "(intermediate stop)" }
+    expect words[5..].join(" ") == if targets.has(next) { "" } else { remark }
+
+    live = (copy state) + [next]
+    expect listing.complaints(live) == []
+    periods.push(live)
     state[position] = next
   }
 
   expect state == targets
+  periods
+}
+
+// Makes the edits that one bridge's advice asks for. A widened range has to gain just the bridge,
+// and to have needed it.
+fn follow(edit listing: Listing, advice: [Str]) -> Label {
+  [_, _, _, service, version, ..] = advice[0].words().list() else panic("expected a bridge")
+  bridge = Label { service, version }
+  var edited = copy bridge
+  for line in advice[1..] {
+    words = line.words().list()
+    match words {
+      ["It", "has", ..] | ["List", "it", ..] => {}
+      ["release", number] => listing.entry(service).releases.push(Listed { version: number })
+      ["Widen", "the", "range", "of", caller, number, ..] => edited = Label {
+        service: caller,
+        version: number,
+      }
+      ["calls", callee, ..] => {
+        range = words[2..].join(" ")
+        edit calls = listing.release(edited).calls
+        if edited != bridge {
+          expect callee == service and range == "{calls[callee]} || {version}"
+          expect not listings.admits(calls[callee], version)
+        }
+
+        calls[callee] = range
+      }
+      else => panic("this line of advice isn't known")
+    }
+  }
+
+  bridge
+}
+
+// Reads the list of releases in the sentence that has this start, if there is one.
+fn labels_after(text: Str, start: Str) -> List<Label> {
+  rest = text.cut_text(start).1 else return []
+  rest.cut('\n').0.trim_suffix(".").trim_suffix(":").split_text(", ").map(item => {
+    [service, version] = item.words().list() else panic("expected a release")
+    Label { service, version }
+  })
+}
+
+// A bridge is asked to work with just what's live `beside` it, which includes its own copies.
+fn expect_duties(listing: Listing, bridge: Label, beside: [Label], advice: Str) {
+  rollout = listing.entry(bridge.service).rollout()
+  at = rollout.find(listing.release(bridge)) else panic("the bridge is outside the rollout")
+  (before, after) = (rollout[at - 1], rollout[at + 1])
+  expect advice.contains("(between {before.version} and {after.version})\n")
+  expect numbers(before.version) < numbers(bridge.version) < numbers(after.version)
+
+  calls = rollout[at].calls
+  expect Set.of(calls.keys()) == Set.of(before.calls.keys() + after.calls.keys())
+  for callee, range in calls {
+    needed = beside.filter(label => label.service == callee)
+    expect range == needed.map(label => label.version).join(" || ")
+  }
+
+  others = beside.filter(label => label != bridge)
+  expect labels_after(advice, "It has to be able to call ")
+    == others.filter(label => calls.has(label.service))
+  expect labels_after(advice, "It has to serve ")
+    == others.filter(label => listing.release(label).calls.has(bridge.service))
+}
+
+// Expects rule 4 of NOTES.md to hold of one printed cycle, and returns the services in it.
+fn expect_stuck(listing: Listing, lines: [Str]) -> List<Text> {
+  world = listing.world()
+  state = labels_after(lines[1], "Upgrades come to a stop at ")
+  members = state.map(label => listing.position(label.service))
+  expect listing.complaints(state) == [] and not world.only(members).has_safe_order()
+  for member in members {
+    expect world.only(members.filter(other => other != member)).has_safe_order()
+  }
+
+  // Every later release of every member is given a reason, and a true one.
+  later = state.flat_map(label => {
+    listing.entry(label.service)
+      .rollout()
+      .filter(release => numbers(release.version) > numbers(label.version))
+      .map(release => Label { ..label, version: release.version })
+  })
+
+  expect lines.size == 2 + later.size
+  var waits = Set<(Text, Text)>()
+  for at, blocked in later {
+    (upgrade, some(reason)) = lines[2 + at].cut_text(", because ") else panic("expected a reason")
+    expect upgrade.trim() == "{blocked.service} can't go to {blocked.version}"
+    expect listing.complaints((copy state) + [blocked]).has(reason)
+    [caller, _, "needs", callee, ..] = reason.words().list() else panic("expected a call")
+    waits.add((blocked.service, if caller == blocked.service { callee } else { caller }))
+  }
+
+  cycle = lines[0].trim_prefix("Cycle: ").cut_text(" (").0.split_text(" -> ").map(name => copy name)
+  expect cycle.size > 1 and cycle.first() == cycle.last()
+  for at in 1..cycle.size { expect waits.has((cycle[at - 1], cycle[at])) }
+  cycle
 }

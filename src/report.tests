@@ -1,5 +1,6 @@
 import ./drawn_files
 import ./fleet_file
+import ./listings
 import ./model
 import ./read_back { Answer }
 
@@ -108,5 +109,8 @@ test "a service whose old and new copies can't mix waits for itself" {
 test "larger fleets get an answer" (seed: Int) {
   set_time_limit(120s)
   file = model.random_world(seed, max_services: 25, max_releases: 8).file()
-  expect not report_for(follow_advice(file, report_for(file))).starts_with("No safe order")
+  report = report_for(file)
+  expect not report_for(follow_advice(file, report)).starts_with("No safe order")
+  listing = listings.read(file)
+  if listing.current() != listing.targets() { read_back.expect_order_works(listing, report) }
 }
