@@ -1,5 +1,6 @@
 // Decides what to tell the user. The search only proposes an answer, and a proved check confirms
 // it.
+import ./amendments { is_amendment }
 import ./bridge_sites
 import ./bridges { Proposal }
 import ./clashes { Clashes }
@@ -17,7 +18,10 @@ pub type Verdict =
 
 pub fn plan(fleet: Fleet) -> Verdict {
   claim if result is :safe(order) { is_safe(fleet, order) }
-  claim if result is :stuck(_, proposal) { is_safe(proposal.fleet, proposal.order) }
+  claim if result is :stuck(_, proposal) {
+    is_amendment(fleet, proposal) and is_safe(proposal.fleet, proposal.order)
+  }
+
   claim if result is not :safe(_) {
     every order: List<Upgrade> { not is_safe(fleet, order) }
   }
@@ -45,6 +49,7 @@ pub fn plan(fleet: Fleet) -> Verdict {
       if not dead_ends.check_impossible(fleet, ends) { panic("the search gave up too soon") }
       choice = bridge_sites.choose(fleet, table, ends)
       proposal = bridges.propose(fleet, choice.sites)
+      if not amendments.check(fleet, proposal) { panic("the fleet wasn't amended as advised") }
       if not safety.check_order(proposal.fleet, proposal.order) { panic("the bridges don't work") }
       :stuck(choice.deadlocks, proposal)
     }
