@@ -161,3 +161,67 @@ fn check_call(proposal: Proposal, caller: Pin, was: Call, now: Call) -> Bool {
   advised.range.widen(proposal.fleet.release(bridge.pin).version)
   now == advised
 }
+
+// The harm that bridges must never do. It's judged by the user's own ranges, before any is widened:
+// releases that the user listed only meet if they work together, and all reach the user's targets.
+pub spec fn honors(fleet: Fleet, proposal: Proposal) -> Bool {
+  Proposal { bridges: advice, order, .. } = proposal
+  (every done in 0..order.size + 1 {
+    every caller: Pin {
+      every callee: Pin {
+        if is_listed_and_live(fleet, proposal, done, caller)
+            and is_listed_and_live(fleet, proposal, done, callee) {
+          may_call(fleet, caller.service, caller.release, callee.service, callee.release)
+        }
+      }
+    }
+  })
+    and every service, listed in fleet.services {
+      running(order, order.size, service) == moved(advice, service, listed.releases.size - 1)
+    }
+}
+
+spec fn is_listed_and_live(fleet: Fleet, proposal: Proposal, done: Int, pin: Pin) -> Bool {
+  is_listed(fleet, pin.service, pin.release)
+    and is_live(
+      proposal.order,
+      done,
+      pin.service,
+      moved(proposal.bridges, pin.service, pin.release),
+    )
+}
+
+pub proof fn does_no_harm(fleet: Fleet, proposal: Proposal) {
+  require is_amendment(fleet, proposal), is_safe(proposal.fleet, proposal.order)
+  claim honors(fleet, proposal)
+
+  prove every caller: Pin {
+    every callee: Pin { allows_no_more(fleet, proposal, caller, callee) }
+  } by {
+    widens_only_for_bridges(fleet, proposal, caller, callee)
+  }
+}
+
+spec fn allows_no_more(fleet: Fleet, proposal: Proposal, caller: Pin, callee: Pin) -> Bool {
+  calling = moved(proposal.bridges, caller.service, caller.release)
+  called = moved(proposal.bridges, callee.service, callee.release)
+  not is_listed(fleet, caller.service, caller.release)
+    or not is_listed(fleet, callee.service, callee.release)
+    or not may_call(proposal.fleet, caller.service, calling, callee.service, called)
+    or may_call(fleet, caller.service, caller.release, callee.service, callee.release)
+}
+
+proof fn widens_only_for_bridges(fleet: Fleet, proposal: Proposal, caller: Pin, callee: Pin) {
+  require is_amendment(fleet, proposal)
+  claim allows_no_more(fleet, proposal, caller, callee)
+
+  if is_listed(fleet, caller.service, caller.release)
+      and is_listed(fleet, callee.service, callee.release) {
+    prove keeps_release(fleet, proposal, caller.service, caller.release)
+    prove keeps_release(fleet, proposal, callee.service, callee.release)
+    version = fleet.services[callee.service].releases[callee.release].version
+    prove every bridge in proposal.bridges {
+      bridge.pin.service != callee.service or not is_numbered(proposal.fleet, bridge.pin, version)
+    }
+  }
+}

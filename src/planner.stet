@@ -1,6 +1,6 @@
 // Decides what to tell the user. The search only proposes an answer, and a proved check confirms
 // it.
-import ./amendments { is_amendment }
+import ./amendments { honors, is_amendment }
 import ./bridge_sites
 import ./bridges { Proposal }
 import ./clashes { Clashes }
@@ -22,6 +22,7 @@ pub fn plan(fleet: Fleet) -> Verdict {
     is_amendment(fleet, proposal) and is_safe(proposal.fleet, proposal.order)
   }
 
+  claim if result is :stuck(_, proposal) { honors(fleet, proposal) }
   claim if result is not :safe(_) {
     every order: List<Upgrade> { not is_safe(fleet, order) }
   }
@@ -51,6 +52,7 @@ pub fn plan(fleet: Fleet) -> Verdict {
       proposal = bridges.propose(fleet, choice.sites)
       if not amendments.check(fleet, proposal) { panic("the fleet wasn't amended as advised") }
       if not safety.check_order(proposal.fleet, proposal.order) { panic("the bridges don't work") }
+      proof amendments.does_no_harm(fleet, proposal)
       :stuck(choice.deadlocks, proposal)
     }
   }
