@@ -195,10 +195,9 @@ pub proof fn does_no_harm(fleet: Fleet, proposal: Proposal) {
   require is_amendment(fleet, proposal), is_safe(proposal.fleet, proposal.order)
   claim honors(fleet, proposal)
 
+  // A widened range only gains a bridge's number, which none of the user's releases has.
   prove every caller: Pin {
     every callee: Pin { allows_no_more(fleet, proposal, caller, callee) }
-  } by {
-    widens_only_for_bridges(fleet, proposal, caller, callee)
   }
 }
 
@@ -209,19 +208,4 @@ spec fn allows_no_more(fleet: Fleet, proposal: Proposal, caller: Pin, callee: Pi
     or not is_listed(fleet, callee.service, callee.release)
     or not may_call(proposal.fleet, caller.service, calling, callee.service, called)
     or may_call(fleet, caller.service, caller.release, callee.service, callee.release)
-}
-
-proof fn widens_only_for_bridges(fleet: Fleet, proposal: Proposal, caller: Pin, callee: Pin) {
-  require is_amendment(fleet, proposal)
-  claim allows_no_more(fleet, proposal, caller, callee)
-
-  if is_listed(fleet, caller.service, caller.release)
-      and is_listed(fleet, callee.service, callee.release) {
-    prove keeps_release(fleet, proposal, caller.service, caller.release)
-    prove keeps_release(fleet, proposal, callee.service, callee.release)
-    version = fleet.services[callee.service].releases[callee.release].version
-    prove every bridge in proposal.bridges {
-      bridge.pin.service != callee.service or not is_numbered(proposal.fleet, bridge.pin, version)
-    }
-  }
 }

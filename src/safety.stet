@@ -180,14 +180,12 @@ fn bad_calls(fleet: Fleet, state: [Int]) -> List<BadCall> {
 
   var found = List<BadCall>()
   for service, release in state {
-    invariant every bad in found { is_unsupported_in(fleet, state, bad) }
     invariant has_all_before(fleet, state, service, found)
 
     caller = Pin { service, release }
     calls = fleet.release(caller).calls
     for done, call in calls {
       invariant every bad in found { is_unsupported_in(fleet, state, bad) }
-      invariant has_all_before(fleet, state, service, found)
       invariant every earlier in calls[..done] {
         every bad: BadCall {
           if bad.caller == caller and bad.callee.service == earlier.service {

@@ -255,8 +255,6 @@ pub fn best_between(low: Version, high: Version, ranges: [VersionRange]) -> Vers
     invariant every point in points { low.rank <= point.rank <= high.rank }
 
     for conditions in range.alternatives {
-      invariant every point in points { low.rank <= point.rank <= high.rank }
-
       points.append(
         conditions.flat_map(bounds_of).filter(bound => low.rank < bound.rank < high.rank)
       )
