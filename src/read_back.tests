@@ -1,5 +1,6 @@
 // Reads a report as a release engineer would, and holds it against the file. It uses none of the
 // program's code.
+import ./drawn_files { sample_versions }
 import ./listings { Label, Listed, Listing, numbers }
 
 pub type Answer = nothing_to_do | safe | unsupported | stuck
@@ -68,6 +69,7 @@ pub fn expect_order_works(listing: Listing, report: Str) -> ignorable (Listing, 
       .keys()
       .sorted_by(label => (amended.position(label.service), numbers(label.version)))
     expect_duties(amended, bridge, beside, advice[at])
+    expect_best_number(listing, bridge, beside.filter(label => not bridges.has(label)))
   }
 
   (amended, bridges)
@@ -158,6 +160,19 @@ fn expect_duties(listing: Listing, bridge: Label, beside: [Label], advice: Str) 
     == others.filter(label => calls.has(label.service))
   expect labels_after(advice, "It has to serve ")
     == others.filter(label => listing.release(label).calls.has(bridge.service))
+}
+
+// No other number in the bridge's gap is admitted by more of the `listed` releases that it meets.
+fn expect_best_number(unedited: Listing, bridge: Label, listed: [Label]) {
+  ranges = listed.filter_map(label => unedited.release(label).calls.get(bridge.service))
+  admitting = ranges.count(range => listings.admits(range, bridge.version))
+  rollout = unedited.entry(bridge.service).rollout().map(release => numbers(release.version))
+  next = rollout.count(version => version < numbers(bridge.version))
+  for rival in sample_versions {
+    if rollout[next - 1] < numbers(rival) < rollout[next] {
+      expect ranges.count(range => listings.admits(range, rival)) <= admitting
+    }
+  }
 }
 
 // Expects rule 4 of NOTES.md to hold of one printed cycle, and returns the services in it.
