@@ -68,21 +68,40 @@ A version is numbers joined by dots, and 2, 2.0 and 2.0.0 are the same one.
 
 ## What's proved, and what's tested
 
+These are proved for every input:
+
+- A version or a range that's accepted means what the table above says. Versions compare number by
+  number.
+- The calls found unsupported among the current versions, and among the targets, are exactly the
+  unsupported ones. No order is given while there are any.
+- A number that's chosen between two versions is strictly between them. Widening a range for a
+  version adds just that one.
+
 The search isn't proved. Its answer is checked on every run, and the program panics sooner than
 print one that fails. Those checks are proved to guarantee that:
 
-- An order moves one service forward at a time, through listed releases, to all the targets. No live
-  release ever calls one that it doesn't support, even during an upgrade.
+- An order moves one service at a time, forward through its list of releases, until all are at the
+  last. No live release ever calls one that it doesn't support, even during an upgrade.
 - When the answer is that there's no safe order, no order of upgrades is safe.
-- The order that comes with bridges is safe for the program's own amended list of releases.
+- The order that comes with bridges is safe for your fleet with just the advised changes. It keeps
+  every service, release, call and target. A bridge is numbered between two of your releases and
+  calls every service that they do. A range gains nothing but a bridge that it's advised to admit.
+- In that order, two releases that you listed are only live together if your own ranges allow it.
 
-These are only tested, mostly on thousands of random fleets and against a brute-force model:
+The proofs start from the services as they were read, and stop at the answer before it's put into
+words. They don't rule out a panic. The rest is only tested, mostly on thousands of random files,
+against a separate reader and a brute-force model:
 
-- Reading the file, what a range admits, and putting the answer into words.
-- That the search ends, with an answer that passes its check.
+- Reading the file: that no line is skipped, that a refusal names a bad line, that a valid range is
+  accepted, and that each service's list runs in order from its current release to its target.
+- The words that are printed. The tests read back the unsupported calls, the cycles and the advice,
+  make the advised edits, and replay the printed order, with bridges or without.
+- That the search ends, with an answer that passes its checks.
 - That the services shown with a cycle are stuck, and that each has a part in it.
-- That editing the file as advised gives a safe order, and that no bridge could be left out.
+- That no bridge could be left out, that each is asked to support just what's live beside it, and
+  that no other number would suit more of its callers.
 - That no stop could be skipped while the other upgrades stay as they are.
+- The exit codes, on fixed cases. Those for 3 are a closed pipe and a full disk.
 
 ## Speed
 
