@@ -90,6 +90,25 @@ test "bad input exits with 2" with scenarios {
   })
 }
 
+// Without the call, db would go first, and break web 1.
+test "a call that an editor shows on the line after a comment isn't skipped" with scenarios {
+  input = """
+    service db from 1 to 2
+      release 1
+      release 2
+    service web from 1 to 2
+      release 1  # in production\u{2028}    calls db 1
+      release 2
+        calls db 1 || 2
+    """
+  with_tool(() => {
+    expect run_command("-", input) == CommandResult {
+      exit_code: 2,
+      stderr: "rollout: line 5: lines have to end with LF or CR LF\n",
+    }
+  })
+}
+
 test "an answer that nobody receives exits with 3, whatever it was" with scenarios {
   input = each(shop, stuck)
   with_tool(() => {
