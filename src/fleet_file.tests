@@ -142,3 +142,24 @@ test "a stray line is read or refused, wherever it is" {
     expect_same_reading("{lines[..at].join("\n")}\n{stray}\n{lines[at..].join("\n")}")
   }
 }
+
+test "a file means what an editor shows, whatever ends a line, or it's refused" {
+  ending = each("", " # note") + each(listings.other_line_breaks)
+  for seed in 0..20 {
+    lines = drawn_files.random_file(seed).lines()
+    shown = parse(lines.join("\n"))
+    for at in 1..=lines.size {
+      file = "{lines[..at].join("\n")}{ending}{lines[at..].join("\n")}"
+      if expect_same_reading(file) { expect parse(file) == shown }
+    }
+  }
+}
+
+test "a comment may have any other character, and may end with any line break" {
+  for code in 0..0x3100 {
+    mark = "{Char.of(u32(code)) else panic("not a character")}"
+    expect refusal("service a at 1 # note{mark} \nrelease 1") == "accepted"
+    if mark == "\n" or listings.other_line_breaks.has(mark) { continue }
+    expect refusal("service a at 1 # note{mark}more\nrelease 1") == "accepted"
+  }
+}

@@ -59,11 +59,22 @@ pub fn admits(range: Str, version: Str) -> Bool {
   }))
 }
 
+// Besides LF, these are all that Unicode says must start a new line (UAX #14: BK, CR and NL).
+pub const other_line_breaks: List<Text> = ["\r", "\u{b}", "\u{c}", "\u{85}", "\u{2028}", "\u{2029}"]
+
+// Whether an editor could show some of this line's comment as a line of its own.
+fn hides_a_line(line: Str) -> Bool {
+  comment = line.cut('#').1 else return false
+  other_line_breaks.any(mark => {
+    comment.cut_text(mark).1 is some(rest) and rest.chars.any(c => not c.is_space())
+  })
+}
+
 // Unlike the program, this goes on past a bad line, to list them all.
 pub fn read(file: [u8]) -> Listing {
   var listing = Listing {}, callees = Map<Int, Text>()
   for at, bytes in (file.strip_prefix("\u{feff}") else file).split('\n').list() {
-    if bytes.utf8() is some(line) and not line.trim_end().has('\r') {
+    if bytes.utf8() is some(line) and not line.trim_end().has('\r') and not hides_a_line(line) {
       words = line.cut('#').0.words().list()
       if words is ["calls", callee, ..] { callees[at + 1] = callee }
       if listing.add_line(at + 1, words) { continue }
