@@ -26,6 +26,8 @@
   checked for mistakes, and otherwise ignored.
 - A file is refused if it has no services, calls an unlisted one, or lists a service, a release or a
   release's call twice. Only the first mistake that's found is reported.
+- Lines end with LF or CR LF. A lone CR is refused, and so is a comment that goes on after any other
+  character that an editor may show as a line break, such as a form feed or U+2028.
 - Names are case-sensitive, and have only ASCII letters, digits and `- _ . /`. Versions have no `v`
   in front and no pre-release tag.
 - The same file always gives the same answer. It needn't have the fewest upgrades or bridges.

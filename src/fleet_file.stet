@@ -1,4 +1,5 @@
 // Reads the file that describes a rollout. README.md gives its format.
+import unicode
 import ./fleets { Call, Fleet, Release, Service }
 import ./versions { Version }
 
@@ -13,18 +14,24 @@ fn Line.version(self, word: Str) -> Version {
   versions.parse_version(word) else fail @mistake("'{word}' isn't a version such as 2 or 1.4.0")
 }
 
+// An editor may show any of these as a line break, and what follows wouldn't look like a comment.
+fn hides_a_line(comment: Str) -> Bool {
+  unicode.trim(comment).chars
+    .any(c => c is '\r' | '\u{b}' | '\u{c}' | '\u{85}' | '\u{2028}' | '\u{2029}')
+}
+
 fn split_lines(file: [u8]) -> List<Line> {
   var lines = List<Line>(), number = 0
   for bytes in (file.strip_prefix("\u{feff}") else file).split('\n') {
     number += 1
     text = bytes.utf8() else fail Mistake { line: number, message: "this line isn't UTF-8" }
 
-    // An editor may show a lone CR as a line break, and a comment would then hide the next line.
-    if text.trim_end().has('\r') {
+    comment_start = text.bytes.find_or_end('#')
+    if text.trim_end().has('\r') or hides_a_line(text[comment_start..]) {
       fail Mistake { line: number, message: "lines have to end with LF or CR LF" }
     }
 
-    words = text.cut('#').0.words().map(word => copy word)
+    words = text[..comment_start].words().map(word => copy word)
     if not words.is_empty() { lines.push(Line { number, words }) }
   }
 
