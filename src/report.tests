@@ -1,6 +1,6 @@
 import ./drawn_files
 import ./fleet_file
-import ./listings
+import ./listings { Label, Listing }
 import ./model
 import ./read_back { Answer }
 
@@ -78,6 +78,49 @@ test "following the printed advice makes the rollout go through" {
   }
 
   expect stuck_count > 300
+}
+
+// The file with one version taken out of one range, for each version that the advice adds. A
+// bridge's ranges are compared with those of the release before it.
+fn with_less_support(listed: Listing, amended: Listing) -> List<Listing> {
+  var narrowed = List<Listing>()
+  for entry in amended.services {
+    for release in entry.releases {
+      base = listed.entry(entry.name)
+          .rollout()
+          .last_where(own => listings.numbers(own.version) <= listings.numbers(release.version))
+        else panic("a bridge follows a listed release")
+      for callee, range in release.calls {
+        base_range = base.calls.get(callee) else continue
+        versions = range.split_text(" || ").list()
+        for added in versions.filter(version => not listings.admits(base_range, version)) {
+          var less = copy amended
+          less.release(Label { service: entry.name, version: release.version }).calls[callee] =
+            (versions.filter(version => version != added) + ["99"]).join(" || ")
+          narrowed.push(less)
+        }
+      }
+    }
+  }
+
+  narrowed
+}
+
+test "the advice asks for no new support that some order could do without" {
+  set_time_limit(120s)
+  var tried_count = 0
+  for seed in 0..1000 {
+    file = model.random_world(seed).file()
+    report = report_for(file)
+    if not report.starts_with("No safe order") { continue }
+    listed = listings.read(file)
+    for less in with_less_support(listed, read_back.expect_order_works(listed, report).0) {
+      expect not less.world().has_safe_order()
+      tried_count += 1
+    }
+  }
+
+  expect tried_count > 500
 }
 
 test "a service whose old and new copies can't mix waits for itself" {
