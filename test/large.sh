@@ -18,11 +18,19 @@ fleet() {
   }'
 }
 
+# with_database RELEASES
+# Adds a database to the fleet on standard input. Each release works only with the same one of it.
+with_database() {
+  awk '{ print } $1 == "release" { printf "calls db %d.x\n", $2 }'
+  echo "service db from 1 to $1"
+  seq -f 'release %g' "$1"
+}
+
 # expect_plan EXIT_CODE COUNT PATTERN
-# Plans standard input, and expects COUNT lines of the output to match.
+# Plans standard input, in at most 30 s of processor time, and expects COUNT lines to match.
 expect_plan() {
   code=0
-  "$PROGRAM" - > out || code=$?
+  (ulimit -t 30 && exec "$PROGRAM" -) > out || code=$?
   count=$(grep -c -- "$3" out) || true
   if [ "$code" != "$1" ] || [ "$count" != "$2" ]; then
     echo "expected exit code $1 and $2 lines with '$3', but got $code and $count"
@@ -38,3 +46,6 @@ fleet 1000 2 1 0 1 | expect_plan 1 1 '^Bridge release needed'
 
 # Neighbors have to match exactly, so every second service needs a bridge.
 fleet 200 2 1 0 0 | expect_plan 1 100 '^Bridge release needed'
+
+# Each of 400 services is tied to the database's major version, so each needs a bridge.
+fleet 400 5 0 0 0 | with_database 5 | expect_plan 1 400 '^Bridge release needed'
