@@ -49,3 +49,14 @@ fleet 200 2 1 0 0 | expect_plan 1 100 '^Bridge release needed'
 
 # Each of 400 services is tied to the database's major version, so each needs a bridge.
 fleet 400 5 0 0 0 | with_database 5 | expect_plan 1 400 '^Bridge release needed'
+
+# A stuck fleet gets its advice in time whether it has many services, calls or releases, whichever
+# way its services wait, and whether or not they all share a database.
+for size in '300 5 2' '150 10 5' '20 50 2'; do
+  releases=$(echo "$size" | cut -d ' ' -f 2)
+  for slack in '0 0' '0 1' '1 0' '1 1'; do
+    echo "fleet $size $slack"
+    fleet $size $slack | with_database "$releases" | expect_plan 1 1 '^Once '
+    if [ "$slack" != '1 1' ]; then fleet $size $slack | expect_plan 1 1 '^Once '; fi
+  done
+done
