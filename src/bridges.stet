@@ -2,7 +2,7 @@
 import ./clashes { Clashes }
 import ./dead_ends { DeadEnd }
 import ./fleets { Call, Fleet, Pin, Release, Upgrade }
-import ./search
+import ./search { Outcome }
 import ./stops
 import ./versions
 
@@ -50,26 +50,36 @@ fn least_demanding_order(take clashes: Clashes, bridges: [Pin]) -> List<Upgrade>
   for demand in demands { clashes.remove(demand.bridge, demand.other) }
 
   var known = List<DeadEnd>()
-  var order = order_for_all(clashes, edit known) else panic("the sites break every deadlock")
+  :found(first) =
+    order_for_all(clashes, [], edit known) else panic("the sites break every deadlock")
+
+  // Demands between the same two services tend to be needed because of the same few services.
+  var order = first, suspects_by_pair = Map<(Int, Int), List<Int>>()
   for demand in demands {
     clashes.add(demand.bridge, demand.other)
     if not overlaps(lifetime(order, demand.bridge), lifetime(order, demand.other)) { continue }
 
+    pair = (demand.bridge.service, demand.other.service)
+    edit suspects = suspects_by_pair.get_or_insert(pair, Set.of([pair.0, pair.1]).keys())
     known_before = known.size
-    if order_for_all(clashes, edit known) is some(without) {
-      order = without
-    } else {
-      clashes.remove(demand.bridge, demand.other)
-      known.truncate(known_before)  // The new dead ends may have relied on that clash.
+    match order_for_all(clashes, suspects, edit known) {
+      :found(without) => order = without
+      :impossible(end) => {
+        suspects = end.services()
+        clashes.remove(demand.bridge, demand.other)
+        known.truncate(known_before)  // The new dead ends may have relied on that clash.
+      }
     }
   }
 
   stops.without_needless(clashes, order)
 }
 
-fn order_for_all(clashes: Clashes, edit known: List<DeadEnd>) -> List<Upgrade>? {
-  :found(order) = search.find_order(clashes, clashes.services(), edit known) else return none
-  order
+// If the suspects are stuck by themselves, that's far quicker to learn without the other services.
+fn order_for_all(clashes: Clashes, suspects: [Int], edit known: List<DeadEnd>) -> Outcome {
+  outcome = search.find_order(clashes, suspects, edit known)
+  if outcome is :impossible(_) { return outcome }
+  search.find_order(clashes, clashes.services(), edit known)
 }
 
 // How hard a demand is: the distance from the bridge to the nearest release that meets it. One that
