@@ -47,7 +47,9 @@ pub type Barrier = clash(service: Int) | dead_end(position: Int)
 pub fn Barriers.find(self, region: Region, pin: Pin) -> Barrier? {
   for service, releases in @clashes.row(pin) {
     span = region.spans[service] else continue
-    if every release in span.low..span.high + 1 { releases.has(release) } { return :clash(service) }
+    if releases.has(span.low) and releases.count_in(span.low, span.high + 1) == span.size() {
+      return :clash(service)
+    }
   }
 
   for position in try @ends_by_pin.get(pin) {

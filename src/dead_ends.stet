@@ -5,6 +5,8 @@ import ./safety { accepts, is_live, is_safe, may_call, running }
 // A service runs one of the releases from `low` to `high`.
 pub data Span { service: Int, low: Int, high: Int }
 
+pub fn Span.size(self) -> Int { @high - @low + 1 }
+
 // The states that are within all these spans. None of them can reach the targets, because any
 // upgrade that leaves a span is unsupported, or leads into a dead end that's already known.
 pub data DeadEnd { spans: List<Span> }
