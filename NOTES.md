@@ -3,12 +3,21 @@
 ## Open questions about the spec
 - **May an order move a service backward for a while?** The spec speaks only of upgrades, so no.
   "No safe order" means that there is none made of upgrades, and a target below the current version
-  is refused.
+  is refused. So a bridge is asked for even if a listed release above the target would serve as one.
 - **May an upgrade skip a listed release?** Yes, since the spec treats a stop as something that an
   order may take. A release that has to run for another reason, such as a data migration, needs a
   rollout of its own.
 - **What if today's versions are already unsupported?** Every state has to be supported, so the tool
   names the unsupported calls and gives no order, even if an upgrade would mend them.
+- **Should a release that leaves out a call be questioned?** It's taken not to make that call. So a
+  forgotten `calls` line, or a file that's cut short before one, can give a "safe" order that isn't.
+  The alternative is to refuse it unless the file says that the call was dropped.
+- **Should a slow search give up?** It never does, since the spec says that an order is always
+  found. Some fleets take minutes or more (see Speed in README.md), and print nothing meanwhile. The
+  alternative is a time limit, after which the tool gives rougher advice, or says it doesn't know.
+- **May a service get more than one bridge?** No. If it's stuck at two points, its one bridge spans
+  both, so a patch of its oldest release may have to call a neighbor's newest. Two smaller bridges
+  might be easier to build.
 
 ## Rules that must always hold
 1. If I follow the order, no live version ever calls a version that it doesn't support, even while

@@ -100,12 +100,25 @@ against a separate reader and a brute-force model:
 - That the services shown with a cycle are stuck, and that each has a part in it.
 - That no bridge could be left out, that each is asked to support just what's live beside it, and
   that no other number would suit more of its callers.
+- That no version that the advice adds to a range could be left out while the rest stays as it is.
 - That no stop could be skipped while the other upgrades stay as they are.
 - The exit codes, on fixed cases. Those for 3 are a closed pipe and a full disk.
 
 ## Speed
 
-1,000 services with ten releases and five calls each take about a second, or three if 15 need
-bridges. 200 services of which half need bridges take 15 seconds. The search never gives up, and its
-worst case is exponential. That has shown only on generated fleets of 50 services or more, in which
-many newer releases drop support for newer neighbors. Some of those were stopped after 20 seconds.
+1,000 services with ten releases and five calls each get a safe order in a second or two. Working
+out bridges takes longer, and nothing is printed until it's done:
+
+| Stuck fleet | Time |
+|-|-|
+| 200 services with up to ten releases, of which 70 need bridges | 1 or 2 seconds |
+| 300 services that each need a bridge to one database | 1 or 2 seconds |
+| 1,000 services that each need one | 20 to 90 seconds |
+| 1,000 services with ten releases, which all wait in one cycle | 40 seconds |
+| 20 services with 100 releases, which all wait in one cycle | 8 seconds |
+| 10 services with 300 releases, likewise | 80 seconds |
+
+The search never gives up, and its worst case is exponential. That shows when many ranges have
+holes, or newer releases drop support for newer neighbors. 300 services with a hole in up to a fifth
+of their ranges took 30 seconds. With ranges drawn at random, fleets of as few as 20 services with
+up to 30 releases were stopped after two minutes.
