@@ -1,23 +1,9 @@
 # Notes
 
 ## Open questions about the spec
-- **May an order move a service backward for a while?** The spec speaks only of upgrades, so no.
-  "No safe order" means that there is none made of upgrades, and a target below the current version
-  is refused. So a bridge is asked for even if a listed release above the target would serve as one.
-- **May an upgrade skip a listed release?** Yes, since the spec treats a stop as something that an
-  order may take. A release that has to run for another reason, such as a data migration, needs a
-  rollout of its own.
-- **What if today's versions are already unsupported?** Every state has to be supported, so the tool
-  names the unsupported calls and gives no order, even if an upgrade would mend them.
 - **Should a release that leaves out a call be questioned?** It's taken not to make that call. So a
   forgotten `calls` line, or a file that's cut short before one, can give a "safe" order that isn't.
   The alternative is to refuse it unless the file says that the call was dropped.
-- **Should a slow search give up?** It never does, since the spec says that an order is always
-  found. Some fleets take minutes or more (see Speed in README.md), and print nothing meanwhile. The
-  alternative is a time limit, after which the tool gives rougher advice, or says it doesn't know.
-- **May a service get more than one bridge?** No. If it's stuck at two points, its one bridge spans
-  both, so a patch of its oldest release may have to call a neighbor's newest. Two smaller bridges
-  might be easier to build.
 
 ## Rules that must always hold
 1. If I follow the order, no live version ever calls a version that it doesn't support, even while
@@ -31,6 +17,11 @@
 6. A line that the tool can't understand is refused with its number, and never skipped.
 
 ## Other rules
+- An order never moves a service backward or past its target, and a target below the current version
+  is refused. So a bridge is asked for even if a listed release above the target would serve as one.
+- An upgrade may skip a listed release. One that has to run, such as for a data migration, needs a
+  rollout of its own.
+- If today's versions are unsupported, there's no order, even if an upgrade would mend them.
 - Releases may be listed in any order. Those below the current version or above the target are
   checked for mistakes, and otherwise ignored.
 - A file is refused if it has no services, calls an unlisted one, or lists a service, a release or a
@@ -42,8 +33,9 @@
 - The same file always gives the same answer. It needn't have the fewest upgrades or bridges.
 - A cycle is shown where its services come to a stop if all other services are left aside. Every
   bridge has a cycle shown, but it may break others that aren't.
-- A service gets at most one bridge. It goes to a caller where it can, since a caller can widen its
-  own ranges, and next to the service that's stuck with the most neighbors.
+- A service gets at most one bridge. If it's stuck at two points, that bridge spans both.
+- A bridge goes to a caller where it can, since a caller can widen its own ranges, and next to the
+  service that's stuck with the most neighbors.
 - A bridge is numbered between two listed releases: the next patch, unless more of its callers
   already admit another number. It's taken to call every service that either of those two calls.
 - The next patch after 1.4 is 1.4.1, and after 1.4.1.7 it's 1.4.1.8. If that isn't below the next
