@@ -25,7 +25,8 @@
 - Releases may be listed in any order. Those below the current version or above the target are
   checked for mistakes, and otherwise ignored.
 - A file is refused if it has no services, calls an unlisted one, or lists a service, a release or a
-  release's call twice. Only the first mistake that's found is reported.
+  release's call twice. A `none` line counts as a call for both of those, and `none` has to stand
+  alone. Only the first mistake that's found is reported.
 - Lines end with LF or CR LF. A lone CR is refused, and so is a comment that goes on after any other
   character that an editor may show as a line break, such as a form feed or U+2028.
 - Names are case-sensitive, and have only ASCII letters, digits and `- _ . /`. Versions have no `v`

@@ -47,7 +47,7 @@ bridge really serves that caller.
         calls db 14.x             # what this release works with in each service that it calls
         calls api >=2 <4          # copies that talk to each other call their own service
       release 3.0
-        calls db >=14.2
+        calls db none             # this release doesn't call db
         calls api >=2.3
 
     service db at 14.9            # a service that isn't being upgraded

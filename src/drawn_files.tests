@@ -75,6 +75,8 @@ pub fn random_file(seed: Int) -> Text {
       for callee in rng.sample(callees, callees.size) {
         if rng.chance(0.9) {
           lines.push(random_call(edit rng, service, release, callee, care))
+        } else {
+          lines.push("    calls {callee.name} none")
         }
       }
     }

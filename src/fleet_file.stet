@@ -1,7 +1,7 @@
 // Reads the file that describes a rollout. README.md gives its format.
 import unicode
 import ./fleets { Call, Fleet, Release, Service }
-import ./versions { Version }
+import ./versions { Version, VersionRange }
 
 pub data Mistake { line: Int, message: Text }
 
@@ -68,43 +68,50 @@ fn read_heading(line: Line) -> Heading {
   heading
 }
 
-fn read_call(line: Line, positions: Map<Text, Int>) -> Call {
+// Returns the service that the line is about, and the range, unless it says 'none'.
+fn read_call(line: Line, positions: Map<Text, Int>) -> (Int, VersionRange?) {
   ["calls", name, _, ..] = line.words else fail line.mistake("expected 'calls SERVICE RANGE'")
   service = positions.get(name) else fail line.mistake("there's no service named '{name}'")
   text = line.words[2..].join(" ")
+  if text == "none" { return (service, none) }
   range = versions.parse_range(text) else fail line.mistake(
     "'{text}' isn't a range such as '1.4', '1.x', '>=1.2 <3' or '1.x || 3.x'"
   )
 
-  Call { service, range }
+  (service, range)
 }
 
-fn read_releases(lines: [Line], positions: Map<Text, Int>) -> List<Release> {
-  var releases = List<Release>()
+// A release as the file lists it. It has a 'calls' line, with a range or 'none', for each service
+// that's `mentioned`.
+type Listed { release: Release, mentioned: Set<Int> = Set() }
+
+fn read_releases(lines: [Line], positions: Map<Text, Int>) -> List<Listed> {
+  var releases = List<Listed>()
   for line in lines {
     match line.words {
       ["release", word] => {
         version = line.version(word)
-        if releases.any(listed => listed.version.rank == version.rank) {
+        if releases.any(listed => listed.release.version.rank == version.rank) {
           fail line.mistake("release {word} is listed twice")
         }
 
-        releases.push(Release { version, calls: [] })
+        releases.push(Listed { release: Release { version, calls: [] } })
       }
       ["calls", ..] => {
-        call = read_call(line, positions)
-        edit release = releases.last() else fail line.mistake("'calls' has to follow a 'release'")
-        if release.calls.any(listed => listed.service == call.service) {
-          fail line.mistake("this release already has a range for {line.words[1]}")
+        (service, said) = read_call(line, positions)
+        edit listed = releases.last() else fail line.mistake("'calls' has to follow a 'release'")
+        if not listed.mentioned.add(service) {
+          earlier = if listed.release.call_to(service) is none { "'none'" } else { "a range" }
+          fail line.mistake("this release already has {earlier} for {line.words[1]}")
         }
 
-        release.calls.push(call)
+        if said is some(range) { listed.release.calls.push(Call { service, range }) }
       }
       else => fail line.mistake("expected 'release VERSION', 'calls SERVICE RANGE' or a 'service'")
     }
   }
 
-  releases.sorted_by(release => release.version.rank[..])
+  releases.sorted_by(listed => listed.release.version.rank[..])
 }
 
 // Reads a heading and the lines below it. Releases outside the rollout are checked and left out.
@@ -113,11 +120,11 @@ fn read_service(lines: [Line], positions: Map<Text, Int>) -> Service {
   releases = read_releases(lines[1..], positions)
   first = find_release(releases, heading.current, lines[0])
   last = find_release(releases, heading.target, lines[0])
-  Service { name: heading.name, releases: releases[first..last + 1] }
+  Service { name: heading.name, releases: releases[first..last + 1].map(listed => listed.release) }
 }
 
-fn find_release(releases: [Release], version: Version, heading: Line) -> Int {
-  releases.find_where(release => release.version.rank == version.rank)
+fn find_release(releases: [Listed], version: Version, heading: Line) -> Int {
+  releases.find_where(listed => listed.release.version.rank == version.rank)
     else fail heading.mistake("this service has no 'release {version.text}'")
 }
 

@@ -6,11 +6,14 @@ const sample = """
   service web from 1.0 to 1.10
     release 1.10  # Releases can come in any order.
       calls db >=14   <16
+      calls web none
     release 0.9
     release 1
       calls db 14.x
       calls web *
     release 1.9
+      calls web none
+      calls db none
     release 2.0
 
   service db at 14.2
@@ -57,6 +60,25 @@ test "a bad release or call is refused with its line" {
   expect refusal(['\n', 0xff]) == "2: this line isn't UTF-8"
 }
 
+test "'none' stands alone, for a listed service, as a release's one line for it" {
+  start = "service a at 1\nrelease 1\n"
+  expect parse(start + "calls a none  # not yet") == parse(start)
+  text = each("none || 14.x", "14.x || none", "none||none", "none none", ">=1 none", "None")
+  expect refusal(start + "calls a {text}").starts_with("3: '{text}' isn't a range")
+  expect refusal(start + "calls b none") == "3: there's no service named 'b'"
+  expect refusal(start + "calls a 1\ncalls a none") == "4: this release already has a range for a"
+  expect refusal(start + "calls a none\ncalls a {each("1", "none")}")
+    == "4: this release already has 'none' for a"
+  expect refusal("service a at 1\ncalls a none") == "2: 'calls' has to follow a 'release'"
+}
+
+test "a service may be named none" {
+  start = "service none at 1\nrelease 1\n"
+  expect parse(start + "calls none 1").services[0].releases[0].calls.size == 1
+  expect parse(start + "calls none none") == parse(start)
+  expect refusal(start + "calls none") == "3: expected 'calls SERVICE RANGE'"
+}
+
 // Expects the program to read all that the plain reader does, or to refuse a line that's really
 // bad. Returns whether the file was accepted.
 fn expect_same_reading(file: [u8]) -> ignorable Bool {
@@ -78,7 +100,8 @@ fn expect_same_reading(file: [u8]) -> ignorable Bool {
       ),
     })
 
-    expect releases == listing.services[at].rollout()
+    expect releases
+      == listing.services[at].rollout().map(listed => listings.Listed { ..listed, uncalled: [] })
   }
 
   true
@@ -130,6 +153,7 @@ test "a stray line is read or refused, wherever it is" {
     "calls",
     "calls db 1",
     "calls db 1 2",
+    "calls db none",
     "calls cache 1",
     "release",
     "release 1.5",

@@ -5,8 +5,10 @@ import ./model { World }
 pub data Listing { services: List<Entry> = [], bad_lines: List<Int> = [] }
 pub data Entry { line: Int, name: Text, current: Text, target: Text, releases: List<Listed> = [] }
 
-// `calls` has a range for each service's name.
-pub data Listed { version: Text, calls: Map<Text, Text> = Map() }
+// `calls` has a range for each service's name, and `uncalled` has the names that get 'none'.
+pub data Listed { version: Text, calls: Map<Text, Text> = Map(), uncalled: List<Text> = [] }
+
+fn Listed.mentions(self, name: Str) -> Bool { @calls.has(name) or @uncalled.has(name) }
 
 fn is_version(word: Str) -> Bool {
   word.split('.').all(part => part.bytes.all(c => c.is_digit()) and part.to_int() is not none)
@@ -111,12 +113,14 @@ fn Listing.add_line(edit self, line: Int, words: [Str]) -> Bool {
       edit entry = @services.last() else return false
       edit release = entry.releases.last() else return false
       range = words[2..].join(" ")
-      if release.calls.has(callee) or not range.split_text("||").all(is_alternative) {
-        return false
+      if release.mentions(callee) { return false }
+      if range == "none" {
+        release.uncalled.push(callee)
+      } else if range.split_text("||").all(is_alternative) {
+        release.calls[callee] = range
       }
 
-      release.calls[callee] = range
-      true
+      release.mentions(callee)
     }
     else => false
   }

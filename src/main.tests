@@ -68,6 +68,24 @@ test "names the calls that are unsupported at either end" with scenarios {
     """)
 }
 
+test "a release that says 'none' doesn't hold that service back" with scenarios {
+  input = """
+    service db from 14 to 15
+      release 14
+      release 15
+    service api from 1 to 2
+      release 1
+        calls db 14.x
+      release 2
+        calls db none
+    """
+  expect_report(input, 0, """
+    Safe order, 2 upgrades:
+      1.  api  1 -> 2
+      2.  db   14 -> 15
+    """)
+}
+
 test "reads standard input" with scenarios {
   with_tool(() => {
     expect run_command("-", input: "service db at 14\nrelease 14")

@@ -40,11 +40,16 @@ pub fn World.file(self) -> Text {
   var file = ""
   for service, releases in @services {
     file.add("service s{service} from 1 to {releases.size}\n")
+    callees = Set.of(releases.flat_map(calls => calls.keys()))
     for release, calls in releases {
       file.add("release {release + 1}\n")
       for callee, accepted in calls {
         range = if accepted.is_empty() { "99" } else { accepted.map(r => "{r + 1}").join(" || ") }
         file.add("calls s{callee} {range}\n")
+      }
+
+      for callee in callees {
+        if not calls.has(callee) { file.add("calls s{callee} none\n") }
       }
     }
   }
