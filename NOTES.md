@@ -42,3 +42,5 @@
 - The next patch after 1.4 is 1.4.1, and after 1.4.1.7 it's 1.4.1.8. If that isn't below the next
   release, the bridge gets more numbers, as in 1.4.0.1.
 - A bridge's ranges list just the versions that are live beside it in the order that's printed.
+- After its ranges, a bridge's listing has a `none` line for each other service that some release in
+  its service's rollout calls, in the order in which the file lists those services.

@@ -28,6 +28,16 @@ pub fn Fleet.pins(self, service: Int) -> List<Pin> {
   List.filled_by(@services[service].releases.size, release => Pin { service, release })
 }
 
+// The services that any of its releases calls, in the file's order.
+pub fn Service.callees(self) -> List<Int> {
+  var found = Set<Int>()
+  for release in @releases {
+    for call in release.calls { found.add(call.service) }
+  }
+
+  found.keys().sorted()
+}
+
 pub fn Release.call_to(self, service: Int) -> edit Call? {
   @calls.first_where(call => call.service == service)
 }

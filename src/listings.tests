@@ -149,6 +149,14 @@ pub fn Entry.rollout(self) -> List<Listed> {
     .sorted_by(release => numbers(release.version))
 }
 
+// The services for which some release in the entry's rollout has a range, in the file's order.
+pub fn Listing.called_by(self, entry: Entry) -> List<Text> {
+  rollout = entry.rollout()
+  @services
+    .map(other => copy other.name)
+    .filter(name => rollout.any(release => release.calls.has(name)))
+}
+
 pub fn Listing.position(self, name: Str) -> Int {
   @services.find_where(entry => entry.name == name) else panic("no such service")
 }

@@ -47,6 +47,47 @@ test "shows the cycle and its bridge when services are stuck" with scenarios {
     """)
 }
 
+test "a bridge says 'none' for a service that only a later release calls" with scenarios {
+  input = """
+    service orders from 1.0 to 3.0
+      release 1.0
+        calls cache none
+        calls billing 3.x
+      release 2.0
+        calls cache none
+        calls billing 4.x
+      release 3.0
+        calls cache 7.x
+        calls billing 4.x
+    service cache at 7.2
+      release 7.2
+    service billing from 3.2 to 4.0
+      release 3.2
+      release 4.0
+    """
+  expect_report(input, 1, """
+    No safe order exists among the listed releases.
+
+    Cycle: orders -> billing -> orders (each waits for the next)
+      Upgrades come to a stop at orders 1.0, billing 3.2:
+        orders can't go to 2.0, because orders 2.0 needs billing 4.x, not 3.2
+        orders can't go to 3.0, because orders 3.0 needs billing 4.x, not 3.2
+        billing can't go to 4.0, because orders 1.0 needs billing 3.x, not 4.0
+
+    Bridge release needed: orders 1.0.1 (between 1.0 and 2.0)
+      It has to be able to call billing 3.2, billing 4.0.
+      List it in the file as:
+        release 1.0.1
+          calls billing 3.2 || 4.0
+          calls cache none
+
+    Once that bridge exists, this order is safe:
+      1.  orders   1.0 -> 1.0.1  (bridge)
+      2.  billing  3.2 -> 4.0
+      3.  orders   1.0.1 -> 3.0
+    """)
+}
+
 test "names the calls that are unsupported at either end" with scenarios {
   input = """
     service web from 1 to 2

@@ -100,7 +100,7 @@ fn replay(listing: Listing, rows: [Str], bridges: [Label]) -> ignorable List<Lis
 }
 
 // Makes the edits that one bridge's advice asks for. A widened range has to gain just the bridge,
-// and to have needed it.
+// and to have needed it. The bridge's 'none' lines have to follow its ranges.
 fn follow(edit listing: Listing, advice: [Str]) -> Label {
   [_, _, _, service, version, ..] = advice[0].words().list() else panic("expected a bridge")
   bridge = Label { service, version }
@@ -114,7 +114,12 @@ fn follow(edit listing: Listing, advice: [Str]) -> Label {
         service: caller,
         version: number,
       }
+      ["calls", callee, "none"] => {
+        expect edited == bridge
+        listing.release(bridge).uncalled.push(callee)
+      }
       ["calls", callee, ..] => {
+        expect listing.release(edited).uncalled.is_empty() or edited != bridge
         range = words[2..].join(" ")
         edit calls = listing.release(edited).calls
         if edited != bridge {
@@ -150,6 +155,8 @@ fn expect_duties(listing: Listing, bridge: Label, beside: [Label], advice: Str) 
 
   calls = rollout[at].calls
   expect Set.of(calls.keys()) == Set.of(before.calls.keys() + after.calls.keys())
+  expect rollout[at].uncalled
+    == listing.called_by(listing.entry(bridge.service)).filter(callee => not calls.has(callee))
   for callee, range in calls {
     needed = beside.filter(label => label.service == callee)
     expect range == needed.map(label => label.version).join(" || ")

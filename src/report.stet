@@ -91,6 +91,12 @@ fn bridge_advice(fleet: Fleet, bridge: Bridge) -> Text {
 
   text.add("  List it in the file as:\n    release {version(fleet, pin)}\n")
   for call in fleet.release(pin).calls { text.add(call_line(fleet, call)) }
+  for callee in fleet.services[pin.service].callees() {
+    if fleet.release(pin).call_to(callee) is none {
+      text.add("      calls {name(fleet, callee)} none\n")
+    }
+  }
+
   for caller in bridge.widened {
     call = fleet.release(caller).call_to(pin.service) else panic("a caller has a call")
     text.add("  Widen the range of {label(fleet, caller)} to admit it:\n{call_line(fleet, call)}")

@@ -148,6 +148,45 @@ test "a service whose old and new copies can't mix waits for itself" {
       """
 }
 
+// Only the release above the target calls ldap, and no release calls mail.
+test "a bridge's 'none' lines are for what its rollout calls, in the order of the services" {
+  file = """
+    service log at 1
+      release 1
+    service db from 1 to 3
+      release 1
+        calls mail none
+        calls auth none
+        calls log none
+        calls db 1.x
+      release 2
+        calls auth none
+        calls log none
+        calls db 2.x
+      release 3
+        calls auth 1
+        calls log 1
+        calls db >=2
+      release 4
+        calls ldap 1
+    service ldap at 1
+      release 1
+    service mail at 1
+      release 1
+    service auth at 1
+      release 1
+    """
+  report = report_for(file)
+  read_back.expect_true(file, report)
+  expect report.contains("""
+        release 1.0.1
+          calls db 1 || 1.0.1 || 3
+          calls log none
+          calls auth none
+      Widen the range of db 3 to admit it:
+    """)
+}
+
 // These are too large for the model, but `plan` panics unless each answer passes its proved check.
 test "larger fleets get an answer" (seed: Int) {
   set_time_limit(120s)
