@@ -149,6 +149,26 @@ test "bad input exits with 2" with scenarios {
   })
 }
 
+// Release 2 still needs db 14, so upgrading api and then db would take api down.
+test "a forgotten call is refused at the release that lacks it" with scenarios {
+  input = """
+    service api from 1 to 2
+      release 1
+        calls db 14.x
+      release 2
+    service db from 14 to 15
+      release 14
+      release 15
+    """
+  with_tool(() => {
+    expect run_command("-", input) == CommandResult {
+      exit_code: 2,
+      stderr: "rollout: line 4: release 2 has no 'calls' line for db, which another release in the "
+        + "rollout calls: add one with a range or 'none'\n",
+    }
+  })
+}
+
 // Without the call, db would go first, and break web 1.
 test "a call that an editor shows on the line after a comment isn't skipped" with scenarios {
   input = """
