@@ -1,3 +1,4 @@
+import random
 import ./drawn_files
 import ./listings
 
@@ -80,15 +81,22 @@ test "a service may be named none" {
 }
 
 // Expects the program to read all that the plain reader does, or to refuse a line that's really
-// bad. Returns whether the file was accepted.
+// bad. If none is, it may only refuse the first release that leaves out a call. Returns whether the
+// file was accepted.
 fn expect_same_reading(file: [u8]) -> ignorable Bool {
   listing = listings.read(file)
   fleet = parse(file) catch mistake {
-    expect listing.bad_lines.has(mistake.line)
+    if listing.bad_lines.is_empty() {
+      (line, name) = listing.omissions().first() else panic("a good file was refused")
+      expect mistake.line == line and mistake.message.contains("no 'calls' line for {name},")
+    } else {
+      expect listing.bad_lines.has(mistake.line)
+    }
+
     return false
   }
 
-  expect listing.bad_lines == []
+  expect listing.bad_lines == [] and listing.omissions() == []
   expect fleet.services.map(service => copy service.name)
     == listing.services.map(entry => copy entry.name)
   for at, service in fleet.services {
@@ -100,8 +108,8 @@ fn expect_same_reading(file: [u8]) -> ignorable Bool {
       ),
     })
 
-    expect releases
-      == listing.services[at].rollout().map(listed => listings.Listed { ..listed, uncalled: [] })
+    expect releases == listing.services[at].rollout()
+      .map(listed => listings.Listed { ..listed, line: 0, uncalled: [] })
   }
 
   true
@@ -109,6 +117,47 @@ fn expect_same_reading(file: [u8]) -> ignorable Bool {
 
 test "a drawn file is read in full" {
   for seed in 0..1000 { expect expect_same_reading(drawn_files.random_file(seed)) }
+}
+
+test "a drawn file that has lost some calls is read in full, or refused where it first needs one" {
+  var accepted_count = 0
+  for seed in 0..1000 {
+    var rng = random.new(seed)
+    loss = rng.float() * rng.float()
+    kept = drawn_files.random_file(seed)
+      .lines()
+      .filter(line => not (line.trim().starts_with("calls ") and rng.chance(loss)))
+    if expect_same_reading(kept.join("\n")) { accepted_count += 1 }
+
+    // Any other mistake comes first, even on the last line.
+    expect refusal("{kept.join("\n")}\nservice last at 1")
+      .starts_with("{kept.size + 1}: this service")
+  }
+
+  expect 200 < accepted_count < 800
+}
+
+test "no one forgotten line loses a call unnoticed, while another release still makes it" {
+  var refused_count = 0
+  for seed in 0..200 {
+    lines = drawn_files.random_file(seed).lines()
+    meant = parse(lines.join("\n"))
+    for at, line in lines {
+      ["calls", name, ..] = line.words().list() else continue
+      fleet = parse("{lines[..at].join("\n")}\n{lines[at + 1..].join("\n")}") catch _ {
+        refused_count += 1
+        continue
+      }
+
+      callee = fleet.services.find_where(service => service.name == name) else panic("it's listed")
+      for caller, service in fleet.services {
+        expect service == meant.services[caller]
+          or service.releases.all(release => release.call_to(callee) is none)
+      }
+    }
+  }
+
+  expect refused_count > 1000
 }
 
 test "a damaged file is read in full, or refused with a bad line" (position: u16, byte: u8?) {

@@ -6,7 +6,12 @@ pub data Listing { services: List<Entry> = [], bad_lines: List<Int> = [] }
 pub data Entry { line: Int, name: Text, current: Text, target: Text, releases: List<Listed> = [] }
 
 // `calls` has a range for each service's name, and `uncalled` has the names that get 'none'.
-pub data Listed { version: Text, calls: Map<Text, Text> = Map(), uncalled: List<Text> = [] }
+pub data Listed {
+  line: Int = 0,
+  version: Text,
+  calls: Map<Text, Text> = Map(),
+  uncalled: List<Text> = [],
+}
 
 fn Listed.mentions(self, name: Str) -> Bool { @calls.has(name) or @uncalled.has(name) }
 
@@ -106,7 +111,7 @@ fn Listing.add_line(edit self, line: Int, words: [Str]) -> Bool {
     ["release", version] => {
       edit entry = @services.last() else return false
       if not is_version(version) or entry.has(version) { return false }
-      entry.releases.push(Listed { version })
+      entry.releases.push(Listed { line, version })
       true
     }
     ["calls", callee, ..] => {
@@ -155,6 +160,35 @@ pub fn Listing.called_by(self, entry: Entry) -> List<Text> {
   @services
     .map(other => copy other.name)
     .filter(name => rollout.any(release => release.calls.has(name)))
+}
+
+// Each release that says nothing of a service that its rollout calls, as its line and that name, in
+// the file's order.
+pub fn Listing.omissions(self) -> List<(Int, Text)> {
+  var found = List<(Int, Text)>()
+  for entry in @services {
+    for name in @called_by(entry) {
+      for release in entry.rollout() {
+        if not release.mentions(name) { found.push((release.line, name)) }
+      }
+    }
+  }
+
+  found.sorted_by(omission => omission.0)
+}
+
+pub fn Listing.file(self) -> Text {
+  var file = ""
+  for entry in @services {
+    file.add("service {entry.name} from {entry.current} to {entry.target}\n")
+    for release in entry.releases {
+      file.add("release {release.version}\n")
+      for name, range in release.calls { file.add("calls {name} {range}\n") }
+      for name in release.uncalled { file.add("calls {name} none\n") }
+    }
+  }
+
+  file
 }
 
 pub fn Listing.position(self, name: Str) -> Int {

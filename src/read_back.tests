@@ -8,7 +8,7 @@ pub type Answer = nothing_to_do | safe | unsupported | stuck
 // Expects the report to be true of the file, and returns the kind of answer that it had to give.
 pub fn expect_true(file: Str, report: Str) -> ignorable Answer {
   listing = listings.read(file)
-  expect listing.bad_lines == []
+  expect listing.bad_lines == [] and listing.omissions() == []
 
   complaints = complaint_list("current", listing.complaints(listing.current()))
     + complaint_list("target", listing.complaints(listing.targets()))

@@ -80,6 +80,21 @@ test "following the printed advice makes the rollout go through" {
   expect stuck_count > 300
 }
 
+test "a drawn file that's edited as the advice says is accepted, and has a safe order" {
+  set_time_limit(120s)
+  var with_none_count = 0
+  for seed in 0..2000 {
+    file = drawn_files.random_file(seed)
+    report = report_for(file)
+    if not report.contains("Bridge release needed") { continue }
+    (amended, _) = read_back.expect_order_works(listings.read(file), report)
+    expect report_for(amended.file()).starts_with("Safe order")
+    if report.contains(" none\n") { with_none_count += 1 }
+  }
+
+  expect with_none_count > 0
+}
+
 // The file with one version taken out of one range, for each version that the advice adds. A
 // bridge's ranges are compared with those of the release before it.
 fn with_less_support(listed: Listing, amended: Listing) -> List<Listing> {
