@@ -1,9 +1,7 @@
 # Notes
 
 ## Open questions about the spec
-- **Should a release that leaves out a call be questioned?** It's taken not to make that call. So a
-  forgotten `calls` line, or a file that's cut short before one, can give a "safe" order that isn't.
-  The alternative is to refuse it unless the file says that the call was dropped.
+None.
 
 ## Rules that must always hold
 1. If I follow the order, no live version ever calls a version that it doesn't support, even while
@@ -13,8 +11,11 @@
 3. I'm never told that there's no safe order when there is one.
 4. The services that I'm told are stuck really are, and none is blamed that has no part in it.
 5. If I build the bridge releases as described, the rollout goes through, and I'm not asked for one
-   that could be left out.
+   that could be left out. If I edit my file just as the advice says, it's accepted, and has a safe
+   order.
 6. A line that the tool can't understand is refused with its number, and never skipped.
+7. If one release in my rollout calls a service, I never get an order or advice while another
+   release of the same service in that rollout says nothing about that call.
 
 ## Other rules
 - An order never moves a service backward or past its target, and a target below the current version
@@ -27,6 +28,8 @@
 - A file is refused if it has no services, calls an unlisted one, or lists a service, a release or a
   release's call twice. A `none` line counts as a call for both of those, and `none` has to stand
   alone. Only the first mistake that's found is reported.
+- A left-out call is only reported if the file has no other mistake. The refusal gives the first
+  `release` line in the file that lacks one, and of the services that it lacks, the first listed.
 - Lines end with LF or CR LF. A lone CR is refused, and so is a comment that goes on after any other
   character that an editor may show as a line break, such as a form feed or U+2028.
 - Names are case-sensitive, and have only ASCII letters, digits and `- _ . /`. Versions have no `v`

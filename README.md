@@ -53,8 +53,14 @@ bridge really serves that caller.
     service db at 14.9            # a service that isn't being upgraded
       release 14.9
 
-Indentation is optional. **A release inherits nothing:** with no `calls` line for a service, it's
-taken not to call it.
+Indentation is optional. **A release inherits nothing.** If any of a service's releases from its
+current one to its target gives a range for a service, its own included, then each of them needs a
+`calls` line for that service, with a range or `none`. Otherwise the file is refused. A `none` line
+obliges no other release, and nor does a release below the current one or above the target.
+
+**A call that's missing from all of a service's releases can't be noticed.** Nor can one that has a
+range in none of those from its current one to its target. The service is then taken not to make
+that call, and the order may break it.
 
 A version is numbers joined by dots, and 2, 2.0 and 2.0.0 are the same one.
 
@@ -72,6 +78,8 @@ These are proved for every input:
 
 - A version or a range that's accepted means what the table above says. Versions compare number by
   number.
+- A release that says nothing of a service that another in its rollout calls is always found, and no
+  other release is. If a service has several, it's the one on the earliest line.
 - The calls found unsupported among the current versions, and among the targets, are exactly the
   unsupported ones. No order is given while there are any.
 - A number that's chosen between two versions is strictly between them. Widening a range for a
@@ -94,8 +102,10 @@ against a separate reader and a brute-force model:
 
 - Reading the file: that no line is skipped, that a refusal names a bad line, that a valid range is
   accepted, and that each service's list runs in order from its current release to its target.
+- That a file is refused once a left-out call is found, and only after any other mistake.
 - The words that are printed. The tests read back the unsupported calls, the cycles and the advice,
-  make the advised edits, and replay the printed order, with bridges or without.
+  make the advised edits, and replay the printed order, with bridges or without. They also check
+  that the edited file is accepted.
 - That the search ends, with an answer that passes its checks.
 - That the services shown with a cycle are stuck, and that each has a part in it.
 - That no bridge could be left out, that each is asked to support just what's live beside it, and

@@ -6,6 +6,7 @@ const file = """
   service db from 1 to 2
     release 1
       calls db 1.x
+      calls log none
     release 2
       calls db 2.x
       calls log *

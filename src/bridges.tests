@@ -34,10 +34,12 @@ test "a bridge takes a number that its callers already admit" {
   proposal = proposal_for("""
     service a from 1 to 2.3
       release 1
+        calls b none
       release 2.3
         calls b 2.x
     service b from 1 to 2.3
       release 1
+        calls a none
       release 2.3
         calls a 2.x
     """)

@@ -83,7 +83,7 @@ fn read_call(line: Line, positions: Map<Text, Int>) -> (Int, VersionRange?) {
 
 // A release as the file lists it. It has a 'calls' line, with a range or 'none', for each service
 // that's `mentioned`.
-type Listed { release: Release, mentioned: Set<Int> = Set() }
+type Listed { line: Int, release: Release, mentioned: Set<Int> = Set() }
 
 fn read_releases(lines: [Line], positions: Map<Text, Int>) -> List<Listed> {
   var releases = List<Listed>()
@@ -95,7 +95,7 @@ fn read_releases(lines: [Line], positions: Map<Text, Int>) -> List<Listed> {
           fail line.mistake("release {word} is listed twice")
         }
 
-        releases.push(Listed { release: Release { version, calls: [] } })
+        releases.push(Listed { line: line.number, release: Release { version, calls: [] } })
       }
       ["calls", ..] => {
         (service, said) = read_call(line, positions)
@@ -114,18 +114,56 @@ fn read_releases(lines: [Line], positions: Map<Text, Int>) -> List<Listed> {
   releases.sorted_by(listed => listed.release.version.rank[..])
 }
 
+// A service as the file lists it, from its current release to its target.
+type Rollout { name: Text, releases: List<Listed> }
+
+fn Rollout.service(self) -> Service {
+  Service { name: @name, releases: @releases.map(listed => listed.release) }
+}
+
 // Reads a heading and the lines below it. Releases outside the rollout are checked and left out.
-fn read_service(lines: [Line], positions: Map<Text, Int>) -> Service {
+fn read_rollout(lines: [Line], positions: Map<Text, Int>) -> Rollout {
   heading = read_heading(lines[0])
   releases = read_releases(lines[1..], positions)
   first = find_release(releases, heading.current, lines[0])
   last = find_release(releases, heading.target, lines[0])
-  Service { name: heading.name, releases: releases[first..last + 1].map(listed => listed.release) }
+  Rollout { name: heading.name, releases: releases[first..last + 1] }
 }
 
 fn find_release(releases: [Listed], version: Version, heading: Line) -> Int {
   releases.find_where(listed => listed.release.version.rank == version.rank)
     else fail heading.mistake("this service has no 'release {version.text}'")
+}
+
+// The release says nothing of a service for which another release in its rollout has a range.
+spec fn omits(rollout: Rollout, listed: Listed, callee: Int) -> Bool {
+  not listed.mentioned.has(callee) and any other in rollout.releases {
+    any call in other.release.calls { call.service == callee }
+  }
+}
+
+type Omission { line: Int, version: Text, callee: Int }
+
+fn Rollout.first_omission(self) -> Omission? {
+  claim every listed in @releases {
+    every callee: Int {
+      if omits(self, listed, callee) { result is some(found) and found.line <= listed.line }
+    }
+  }
+
+  claim if result is some(found) {
+    any listed in @releases {
+      listed.line == found.line and omits(self, listed, found.callee)
+    }
+  }
+
+  callees = @service().callees()
+  omissions = @releases.filter_map(listed => {
+    callee = try callees.first_where(service => not listed.mentioned.has(service))
+    Omission { line: listed.line, version: listed.release.version.text, callee }
+  })
+
+  omissions.min_by(omission => omission.line)
 }
 
 pub fn parse(file: [u8]) -> Fleet {
@@ -142,5 +180,16 @@ pub fn parse(file: [u8]) -> Fleet {
     sections[sections.size - 1].push(line)
   }
 
-  Fleet { services: sections.map(lines => read_service(lines, positions)) }
+  // Any other mistake may be why a call seems to be left out, so this is checked last.
+  rollouts = sections.map(lines => read_rollout(lines, positions))
+  for rollout in rollouts {
+    Omission { line, version, callee } = rollout.first_omission() else continue
+    fail Mistake {
+      line,
+      message: "release {version} has no 'calls' line for {rollouts[callee].name}, which another "
+        + "release in the rollout calls: add one with a range or 'none'",
+    }
+  }
+
+  Fleet { services: rollouts.map(rollout => rollout.service()) }
 }

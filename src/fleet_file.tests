@@ -73,11 +73,55 @@ test "'none' stands alone, for a listed service, as a release's one line for it"
   expect refusal("service a at 1\ncalls a none") == "2: 'calls' has to follow a 'release'"
 }
 
+test "a range after 'none' for the same service is refused" {
+  file = """
+    service db at 14
+      release 14
+    service api at 1
+      release 1
+        calls db none
+        calls db 14.x
+    """
+  expect refusal(file) == "6: this release already has 'none' for db"
+}
+
 test "a service may be named none" {
   start = "service none at 1\nrelease 1\n"
   expect parse(start + "calls none 1").services[0].releases[0].calls.size == 1
   expect parse(start + "calls none none") == parse(start)
   expect refusal(start + "calls none") == "3: expected 'calls SERVICE RANGE'"
+}
+
+test "the first release in the file that lacks a call is named, even if it's before the range" {
+  file = """
+    service db from 14 to 15
+      release 14
+      release 15
+    service api from 1 to 3
+      release 3
+        calls db >=14
+      release 2
+      release 1
+    """
+  expect refusal(file).starts_with("7: release 2 has no 'calls' line for db,")
+}
+
+test "a call to a service's own copies can't be left out either" {
+  expect refusal("service a from 1 to 2\nrelease 1\nrelease 2\ncalls a *")
+    .starts_with("2: release 1 has no 'calls' line for a,")
+}
+
+test "any other mistake is reported ahead of a call that's left out" {
+  file = """
+    service api from 1 to 2
+      release 1
+        calls db 14.x
+      release 2
+        calls dbb 14.x
+    service db at 14
+      release 14
+    """
+  expect refusal(file) == "5: there's no service named 'dbb'"
 }
 
 // Expects the program to read all that the plain reader does, or to refuse a line that's really

@@ -30,12 +30,13 @@ pub fn Fleet.pins(self, service: Int) -> List<Pin> {
 
 // The services that any of its releases calls, in the file's order.
 pub fn Service.callees(self) -> List<Int> {
-  var found = Set<Int>()
-  for release in @releases {
-    for call in release.calls { found.add(call.service) }
+  claim every callee: Int {
+    result.has(callee) == any release in @releases {
+      any call in release.calls { call.service == callee }
+    }
   }
 
-  found.keys().sorted()
+  Set.of(@releases.flat_map(release => release.calls.map(call => call.service))).keys().sorted()
 }
 
 pub fn Release.call_to(self, service: Int) -> edit Call? {

@@ -127,6 +127,30 @@ test "a release that says 'none' doesn't hold that service back" with scenarios 
     """)
 }
 
+test "'none' obliges no other release, and nor does one outside the rollout" with scenarios {
+  input = """
+    service api from 2 to 3
+      release 1
+        calls ldap 1.x
+      release 2
+        calls db >=14
+        calls ldap none
+      release 3
+        calls db 15.x
+      release 4
+    service db from 14 to 15
+      release 14
+      release 15
+    service ldap at 1
+      release 1
+    """
+  expect_report(input, 0, """
+    Safe order, 2 upgrades:
+      1.  db   14 -> 15
+      2.  api  2 -> 3
+    """)
+}
+
 test "reads standard input" with scenarios {
   with_tool(() => {
     expect run_command("-", input: "service db at 14\nrelease 14")

@@ -37,11 +37,14 @@ fn trap(n: Int) -> Text {
   """
     service web{n} from 1 to 2
       release 1
+        calls db{n} none
       release 2
         calls db{n} 1 || 3
     service db{n} from 1 to 3
       release 1
+        calls db{n} none
       release 2
+        calls db{n} none
       release 3
         calls db{n} >=2
 
@@ -55,8 +58,10 @@ test "upgrades that block others are undone, without trying every combination" {
 test "a stuck ring is one dead end, however many patch releases could be tried" {
   var file = ""
   for n in 0..40 {
-    file.add("service s{n} from 1 to 2\nrelease 1\nrelease 1.1\nrelease 1.2\nrelease 2\n")
-    file.add("calls s{(n + 1) % 40} 2\n")
+    next = "s{(n + 1) % 40}"
+    file.add("service s{n} from 1 to 2\n")
+    for release in ["1", "1.1", "1.2"] { file.add("release {release}\ncalls {next} none\n") }
+    file.add("release 2\ncalls {next} 2\n")
   }
 
   expect outcome_of(file) is (:impossible(_), 1)
@@ -66,9 +71,11 @@ test "a dead end may span a release that rejects its own copies" {
   file = """
     service db from 1 to 4
       release 1
+        calls db none
       release 2
         calls db 1 || 4
       release 3
+        calls db none
       release 4
         calls db 2 || 4
     """
