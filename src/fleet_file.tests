@@ -61,6 +61,12 @@ test "a bad release or call is refused with its line" {
   expect refusal(['\n', 0xff]) == "2: this line isn't UTF-8"
 }
 
+test "a misspelled heading is blamed, and not an earlier call to its service" {
+  word = each("servce", "Service")
+  expect refusal("service api at 1\n  release 1\n    calls db 14\n{word} db at 14\n  release 14\n")
+    == "4: expected 'release VERSION', 'calls SERVICE RANGE' or a 'service'"
+}
+
 test "'none' stands alone, for a listed service, as a release's one line for it" {
   start = "service a at 1\nrelease 1\n"
   expect parse(start + "calls a none  # not yet") == parse(start)
