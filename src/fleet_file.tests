@@ -246,6 +246,35 @@ test "no slip of one character gets a line skipped" {
   expect accepted_count > 500
 }
 
+// The word with a letter dropped, doubled, changed, swapped or split off, or another in its place.
+fn misspellings(word: Str) -> List<Text> {
+  var found: List<Text> = ["service", "release", "calls", word.upper_ascii(), "{word}:"]
+  for at in 0..word.size {
+    (before, letter, after) = (word[..at], word[at..at + 1], word[at + 1..])
+    for typed in ["", letter.repeat(2), letter.upper_ascii(), "é", "{letter} "] {
+      found.push("{before}{typed}{after}")
+    }
+
+    if not after.is_empty() { found.push("{before}{after[..1]}{letter}{after[1..]}") }
+  }
+
+  found.filter(typo => typo.trim() != word)
+}
+
+test "if the first word of one line in a good file is misspelled, the refusal names that line" {
+  set_time_limit(120s)
+  for seed in 0..40 {
+    lines = drawn_files.random_file(seed).lines()
+    for at, line in lines {
+      (word, some(rest)) = line.trim().cut(' ') else continue
+      for typo in misspellings(word).map(wrong => "{wrong} {rest}") + ["{word}{rest}"] {
+        file = "{lines[..at].map(kept => "{kept}\n").join("")}{typo}\n{lines[at + 1..].join("\n")}"
+        expect refusal(file).starts_with("{at + 1}: ")
+      }
+    }
+  }
+}
+
 test "a stray line is read or refused, wherever it is" {
   stray = each(
     "oops",

@@ -79,17 +79,23 @@ fn hides_a_line(line: Str) -> Bool {
 
 // Unlike the program, this goes on past a bad line, to list them all.
 pub fn read(file: [u8]) -> Listing {
-  var listing = Listing {}, callees = Map<Int, Text>()
+  var listing = Listing {}, callees = Map<Int, Text>(), has_unknown_word = false
   for at, bytes in (file.strip_prefix("\u{feff}") else file).split('\n').list() {
     if bytes.utf8() is some(line) and not line.trim_end().has('\r') and not hides_a_line(line) {
       words = line.cut('#').0.words().list()
       if words is ["calls", callee, ..] { callees[at + 1] = callee }
+      if words is [first, ..] and first is not "service" | "release" | "calls" {
+        has_unknown_word = true
+      }
+
       if listing.add_line(at + 1, words) { continue }
     }
 
     listing.bad_lines.push(at + 1)
   }
 
+  // A line that begins with an unknown word may be a heading, so no call is known to be wrong.
+  if has_unknown_word { callees.clear() }
   for line, callee in callees {
     if not listing.services.any(entry => entry.name == callee) { listing.bad_lines.push(line) }
   }
