@@ -16,6 +16,7 @@ None.
 6. A line that the tool can't understand is refused with its number, and never skipped.
 7. If one release in my rollout calls a service, I never get an order or advice while another
    release of the same service in that rollout says nothing about that call.
+8. If I misspell the first word of one line in a good file, the refusal names that line.
 
 ## Other rules
 - An order never moves a service backward or past its target, and a target below the current version
@@ -28,6 +29,8 @@ None.
 - A file is refused if it has no services, calls an unlisted one, or lists a service, a release or a
   release's call twice. A `none` line counts as a call for both of those, and `none` has to stand
   alone. Only the first mistake that's found is reported.
+- If a call names an unlisted service, and some line may be a misspelled heading, the first such
+  line is reported in its place. Any line that begins with an unknown word may be one.
 - A left-out call is only reported if the file has no other mistake. The refusal gives the first
   `release` line in the file that lacks one, and of the services that it lacks, the first listed.
 - Lines end with LF or CR LF. A lone CR is refused, and so is a comment that goes on after any other

@@ -102,6 +102,7 @@ against a separate reader and a brute-force model:
 
 - Reading the file: that no line is skipped, that a refusal names a bad line, that a valid range is
   accepted, and that each service's list runs in order from its current release to its target.
+- That a misspelled first word is blamed on its own line.
 - That a file is refused once a left-out call is found, and only after any other mistake.
 - The words that are printed. The tests read back the unsupported calls, the cycles and the advice,
   make the advised edits, and replay the printed order, with bridges or without. They also check

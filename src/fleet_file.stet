@@ -10,6 +10,10 @@ type Line { number: Int, words: List<Text> }
 
 fn Line.mistake(self, take message: Text) -> Mistake { Mistake { line: @number, message } }
 
+fn Line.not_understood(self) -> Mistake {
+  @mistake("expected 'release VERSION', 'calls SERVICE RANGE' or a 'service'")
+}
+
 fn Line.version(self, word: Str) -> Version {
   versions.parse_version(word) else fail @mistake("'{word}' isn't a version such as 2 or 1.4.0")
 }
@@ -68,10 +72,29 @@ fn read_heading(line: Line) -> Heading {
   heading
 }
 
+// Whether a line that doesn't begin with 'service' may be meant as a heading. Such a line is never
+// valid.
+fn may_be_misspelled_heading(line: Line) -> Bool {
+  match line.words {
+    [_, _, "at" | "from", ..] => true
+    ["release" | "calls", ..] => false
+    else => true
+  }
+}
+
+// The position of each service that has a heading, and the first line that may be meant as another.
+type Headings { positions: Map<Text, Int> = Map(), misspelled: Line? = none }
+
+fn Headings.position(self, name: Str, call: Line) -> Int {
+  if @positions.get(name) is some(position) { return position }
+  if @misspelled is some(line) { fail line.not_understood() }
+  fail call.mistake("there's no service named '{name}'")
+}
+
 // Returns the service that the line is about, and the range, unless it says 'none'.
-fn read_call(line: Line, positions: Map<Text, Int>) -> (Int, VersionRange?) {
+fn read_call(line: Line, headings: Headings) -> (Int, VersionRange?) {
   ["calls", name, _, ..] = line.words else fail line.mistake("expected 'calls SERVICE RANGE'")
-  service = positions.get(name) else fail line.mistake("there's no service named '{name}'")
+  service = headings.position(name, line)
   text = line.words[2..].join(" ")
   if text == "none" { return (service, none) }
   range = versions.parse_range(text) else fail line.mistake(
@@ -85,7 +108,7 @@ fn read_call(line: Line, positions: Map<Text, Int>) -> (Int, VersionRange?) {
 // that's `mentioned`.
 type Listed { line: Int, release: Release, mentioned: Set<Int> = Set() }
 
-fn read_releases(lines: [Line], positions: Map<Text, Int>) -> List<Listed> {
+fn read_releases(lines: [Line], headings: Headings) -> List<Listed> {
   var releases = List<Listed>()
   for line in lines {
     match line.words {
@@ -98,7 +121,7 @@ fn read_releases(lines: [Line], positions: Map<Text, Int>) -> List<Listed> {
         releases.push(Listed { line: line.number, release: Release { version, calls: [] } })
       }
       ["calls", ..] => {
-        (service, said) = read_call(line, positions)
+        (service, said) = read_call(line, headings)
         edit listed = releases.last() else fail line.mistake("'calls' has to follow a 'release'")
         if not listed.mentioned.add(service) {
           earlier = if listed.release.call_to(service) is none { "'none'" } else { "a range" }
@@ -107,7 +130,7 @@ fn read_releases(lines: [Line], positions: Map<Text, Int>) -> List<Listed> {
 
         if said is some(range) { listed.release.calls.push(Call { service, range }) }
       }
-      else => fail line.mistake("expected 'release VERSION', 'calls SERVICE RANGE' or a 'service'")
+      else => fail line.not_understood()
     }
   }
 
@@ -122,9 +145,9 @@ fn Rollout.service(self) -> Service {
 }
 
 // Reads a heading and the lines below it. Releases outside the rollout are checked and left out.
-fn read_rollout(lines: [Line], positions: Map<Text, Int>) -> Rollout {
+fn read_rollout(lines: [Line], headings: Headings) -> Rollout {
   heading = read_heading(lines[0])
-  releases = read_releases(lines[1..], positions)
+  releases = read_releases(lines[1..], headings)
   first = find_release(releases, heading.current, lines[0])
   last = find_release(releases, heading.target, lines[0])
   Rollout { name: heading.name, releases: releases[first..last + 1] }
@@ -168,20 +191,22 @@ fn Rollout.first_omission(self) -> Omission? {
 
 pub fn parse(file: [u8]) -> Fleet {
   // A call may name a service that comes later, so the names are gathered first.
-  var sections = List<List<Line>>(), positions = Map<Text, Int>()
+  var sections = List<List<Line>>(), headings = Headings {}
   for line in split_lines(file) {
     if line.words[0] == "service" or sections.is_empty() {
       name = read_heading(line).name
-      if positions.has(name) { fail line.mistake("service {name} is listed twice") }
-      positions[name] = sections.size
+      if headings.positions.has(name) { fail line.mistake("service {name} is listed twice") }
+      headings.positions[name] = sections.size
       sections.push([])
+    } else if headings.misspelled is none and may_be_misspelled_heading(line) {
+      headings.misspelled = line
     }
 
     sections[sections.size - 1].push(line)
   }
 
   // Any other mistake may be why a call seems to be left out, so this is checked last.
-  rollouts = sections.map(lines => read_rollout(lines, positions))
+  rollouts = sections.map(lines => read_rollout(lines, headings))
   for rollout in rollouts {
     Omission { line, version, callee } = rollout.first_omission() else continue
     fail Mistake {

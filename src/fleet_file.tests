@@ -67,6 +67,13 @@ test "a misspelled heading is blamed, and not an earlier call to its service" {
     == "4: expected 'release VERSION', 'calls SERVICE RANGE' or a 'service'"
 }
 
+test "a misspelled line only takes the blame for a service that isn't found" {
+  start = "service a at 1\nrelease 1\n"
+  expect refusal(start + "calls a 1 2\nservce b at 1").starts_with("3: '1 2' isn't a range")
+  expect refusal(start + "calls b 1\ncalls a 1 2") == "3: there's no service named 'b'"
+  expect refusal(start + "calls b 1\nservce c at 1\nservce b at 1").starts_with("4: expected")
+}
+
 test "'none' stands alone, for a listed service, as a release's one line for it" {
   start = "service a at 1\nrelease 1\n"
   expect parse(start + "calls a none  # not yet") == parse(start)
