@@ -41,6 +41,10 @@ expect_plan() {
 # Neighbors can be one release apart, so 1,000 services climb ten releases together.
 fleet 1000 10 5 1 1 | expect_plan 0 1000 '-> 10$'
 
+# The same fleet is refused if its very last call is lost, and accepted if that says none.
+fleet 1000 10 5 1 1 | sed '$d' | expect_plan 2 0 ''
+fleet 1000 10 5 1 1 | sed '$s/>=.*/none/' | expect_plan 0 1000 '-> 10$'
+
 # Each service needs the next to go first, and one bridge frees them all.
 fleet 1000 2 1 0 1 | expect_plan 1 1 '^Bridge release needed'
 
