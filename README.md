@@ -78,8 +78,8 @@ These are proved for every input:
 
 - A version or a range that's accepted means what the table above says. Versions compare number by
   number.
-- A release that says nothing of a service that another in its rollout calls is always found, and no
-  other release is. If a service has several, it's the one on the earliest line.
+- If any of a service's releases, as they were read, leave out a call that another in its rollout
+  makes, the earliest in the file is found, with a call that it lacks. No other release is.
 - The calls found unsupported among the current versions, and among the targets, are exactly the
   unsupported ones. No order is given while there are any.
 - A number that's chosen between two versions is strictly between them. Widening a range for a
