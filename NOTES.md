@@ -8,22 +8,28 @@ None.
    the old and new copies of a service are both running.
 2. The order upgrades one service at a time, only to releases that I listed, and leaves every
    service at its target.
-3. I'm never told that there's no safe order when there is one.
+3. I'm never told that there's no safe order when there's one that runs every required release.
 4. The services that I'm told are stuck really are, and none is blamed that has no part in it.
 5. If I build the bridge releases as described, the rollout goes through, and I'm not asked for one
-   that could be left out. If I edit my file just as the advice says, it's accepted, and has a safe
-   order.
+   that could be left out. If I edit my file just as the advice says, keeping my marks, it's
+   accepted, and has a safe order.
 6. A line that the tool can't understand is refused with its number, and never skipped.
 7. If one release in my rollout calls a service, I never get an order or advice while another
    release of the same service in that rollout says nothing about that call.
 8. If I misspell the first word of one line in a good file, the refusal names that line.
+9. No order that I'm given, with bridges or without, takes a service past a required release without
+   running it. A required release is a marked one that's strictly between current and target.
+10. I'm never shown a cycle that isn't one.
 
 ## Other rules
 - An order never moves a service backward or past its target, and a target below the current version
   is refused. So a bridge is asked for even if a listed release above the target would serve as one.
-- An upgrade may skip a listed release. One that has to run, such as for a data migration, needs a
-  rollout of its own.
+- An upgrade may skip a listed release, unless it's required. Only the word `required`, in lower
+  case, may follow a release's version.
 - If today's versions are unsupported, there's no order, even if an upgrade would mend them.
+- A required release can never run if it doesn't admit its own version, or has an unsupported call to
+  or from a service that isn't being upgraded. Every such release is reported, by service and then
+  oldest first, with no advice. An unsupported start or end is reported in their place.
 - Releases may be listed in any order. Those below the current version or above the target are
   checked for mistakes, and otherwise ignored.
 - A file is refused if it has no services, calls an unlisted one, or lists a service, a release or a
@@ -38,11 +44,17 @@ None.
 - Names are case-sensitive, and have only ASCII letters, digits and `- _ . /`. Versions have no `v`
   in front and no pre-release tag.
 - The same file always gives the same answer. It needn't have the fewest upgrades or bridges.
-- A cycle is shown where its services come to a stop if all other services are left aside. Every
-  bridge has a cycle shown, but it may break others that aren't.
-- A service gets at most one bridge. If it's stuck at two points, that bridge spans both.
-- A bridge goes to a caller where it can, since a caller can widen its own ranges, and next to the
-  service that's stuck with the most neighbors.
+- A stuck group is shown once, where it comes to a stop among the listed releases if all other
+  services are left aside. A service's "can't go to" lines end at its next required release.
+- If the waits in those lines form no cycle, a `Blocked:` line names the first service whose required
+  release waits for one that's at its target. Waiting for a service's own copies counts as a cycle.
+- In a file with no required release, every bridge has a cycle shown. In any file, a bridge may break
+  cycles that aren't shown.
+- Required releases cut a service's rollout into stretches, and each stretch gets at most one bridge.
+  If it's stuck at two points, that bridge spans both. A service's bridges are given oldest first.
+- A bridge has no mark, and never replaces a required release or lets its service skip one.
+- A bridge goes to a caller where that works, since a caller can widen its own ranges, and next to
+  the service that's stuck with the most neighbors. Otherwise it goes to the service that's called.
 - A bridge is numbered between two listed releases: the next patch, unless more of its callers
   already admit another number. It's taken to call every service that either of those two calls.
 - The next patch after 1.4 is 1.4.1, and after 1.4.1.7 it's 1.4.1.8. If that isn't below the next
