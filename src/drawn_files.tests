@@ -60,8 +60,9 @@ fn random_call(edit rng: Rng, caller: Outline, release: Str, callee: Outline, ca
   "    calls {callee.name} {range}"
 }
 
-pub fn random_file(seed: Int) -> Text {
-  var rng = random.new(seed), lines = List<Text>()
+// `marks` is the chance that a release is marked as required. The seed alone decides the rest.
+pub fn random_file(seed: Int, marks: F64 = 0.0) -> Text {
+  var rng = random.new(seed), marking = random.new(~seed), lines = List<Text>()
   names: List<Text> = ["api", "API", "db-2", "team/web.v1", "calls"]
   services = rng.sample(names, rng.between(1, 5)).map(name => random_outline(edit rng, name))
   density = (1.0 + 3.0 * rng.float()) / F64(services.size)
@@ -71,7 +72,8 @@ pub fn random_file(seed: Int) -> Text {
       services.filter(other => rng.chance(if other == service { density / 5.0 } else { density }))
     lines.push(heading(edit rng, service))
     for release in service.listed {
-      lines.push("  release {respelled(edit rng, release)}")
+      mark = if marking.chance(marks) { " required" } else { "" }
+      lines.push("  release {respelled(edit rng, release)}{mark}")
       for callee in rng.sample(callees, callees.size) {
         if rng.chance(0.9) {
           lines.push(random_call(edit rng, service, release, callee, care))

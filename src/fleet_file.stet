@@ -112,13 +112,14 @@ fn read_releases(lines: [Line], headings: Headings) -> List<Listed> {
   var releases = List<Listed>()
   for line in lines {
     match line.words {
-      ["release", word] => {
+      ["release", word] | ["release", word, "required"] => {
         version = line.version(word)
         if releases.any(listed => listed.release.version.rank == version.rank) {
           fail line.mistake("release {word} is listed twice")
         }
 
-        releases.push(Listed { line: line.number, release: Release { version, calls: [] } })
+        release = Release { version, calls: [], is_marked: line.words.size == 3 }
+        releases.push(Listed { line: line.number, release })
       }
       ["calls", ..] => {
         (service, said) = read_call(line, headings)

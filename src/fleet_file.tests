@@ -12,7 +12,7 @@ const sample = """
     release 1
       calls db 14.x
       calls web *
-    release 1.9
+    release 1.9 required
       calls web none
       calls db none
     release 2.0
@@ -28,6 +28,7 @@ test "a service keeps the releases from its current one to its target, in order"
   expect web.releases.map(release => release.version.text).join(" ") == "1 1.9 1.10"
   expect web.releases[0].calls.map(call => call.service) == [1, 0]
   expect web.releases[1].calls.is_empty()
+  expect web.releases.map(release => release.is_marked) == [false, true, false]
   expect web.releases[2].calls[0].range.text == ">=14 <16"
 }
 
@@ -59,6 +60,15 @@ test "a bad release or call is refused with its line" {
   expect refusal("service a at 1\ncalls a 1") == "2: 'calls' has to follow a 'release'"
   expect refusal(start + "# note\rcalls a 2") == "3: lines have to end with LF or CR LF"
   expect refusal(['\n', 0xff]) == "2: this line isn't UTF-8"
+}
+
+test "only 'required' may follow a release's version" {
+  start = "service db from 12 to 14\n  release 12\n  release 13 "
+  expect refusal(start + "required  # migrates\n  release 14") == "accepted"
+  after = each("requird", "Required", "required required", "required 14", "14 required", "optional")
+  expect refusal(start + "{after}\n  release 14").starts_with("3: expected 'release VERSION'")
+  expect refusal(start + "\n  release 13 required") == "4: release 13 is listed twice"
+  expect refusal(start + "\n  release required").starts_with("4: 'required' isn't a version")
 }
 
 test "a misspelled heading is blamed, and not an earlier call to its service" {
@@ -159,6 +169,7 @@ fn expect_same_reading(file: [u8]) -> ignorable Bool {
   for at, service in fleet.services {
     releases = service.releases.map(release => listings.Listed {
       version: release.version.text,
+      is_marked: release.is_marked,
       calls: Map.of(
         release.calls,
         call => (copy fleet.services[call.service].name, copy call.range.text),
@@ -173,7 +184,10 @@ fn expect_same_reading(file: [u8]) -> ignorable Bool {
 }
 
 test "a drawn file is read in full" {
-  for seed in 0..1000 { expect expect_same_reading(drawn_files.random_file(seed)) }
+  marks = each(0.0, 0.5)
+  for seed in 0..1000 {
+    expect expect_same_reading(drawn_files.random_file(seed, marks))
+  }
 }
 
 test "a drawn file that has lost some calls is read in full, or refused where it first needs one" {
@@ -270,8 +284,9 @@ fn misspellings(word: Str) -> List<Text> {
 
 test "if the first word of one line in a good file is misspelled, the refusal names that line" {
   set_time_limit(120s)
+  marks = each(0.0, 0.5)
   for seed in 0..40 {
-    lines = drawn_files.random_file(seed).lines()
+    lines = drawn_files.random_file(seed, marks).lines()
     for at, line in lines {
       (word, some(rest)) = line.trim().cut(' ') else continue
       for typo in misspellings(word).map(wrong => "{wrong} {rest}") + ["{word}{rest}"] {
@@ -293,6 +308,8 @@ test "a stray line is read or refused, wherever it is" {
     "release",
     "release 1.5",
     "release 3 4",
+    "release 1.5 required",
+    "required",
     "service",
     "service cache at 1",
   )

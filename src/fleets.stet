@@ -7,7 +7,9 @@ pub data Fleet { services: List<Service> }
 // The releases go from the current one to the target, and each is known by its position.
 pub data Service { name: Text, releases: List<Release> }
 
-pub data Release { version: Version, calls: List<Call> }
+// `is_marked` is whether its line ends with 'required'.
+pub data Release { version: Version, calls: List<Call>, is_marked: Bool = false }
+
 pub data Call { service: Int, range: VersionRange }
 
 // One release of one service.

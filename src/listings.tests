@@ -9,6 +9,7 @@ pub data Entry { line: Int, name: Text, current: Text, target: Text, releases: L
 pub data Listed {
   line: Int = 0,
   version: Text,
+  is_marked: Bool = false,
   calls: Map<Text, Text> = Map(),
   uncalled: List<Text> = [],
 }
@@ -114,10 +115,12 @@ fn Listing.add_line(edit self, line: Int, words: [Str]) -> Bool {
     [] => true
     ["service", name, "from", current, "to", target] => @add(Entry { line, name, current, target })
     ["service", name, "at", current] => @add(Entry { line, name, current, target: current })
-    ["release", version] => {
+    ["release", version, ..] => {
       edit entry = @services.last() else return false
+      mark = words[2..].join(" ")
       if not is_version(version) or entry.has(version) { return false }
-      entry.releases.push(Listed { line, version })
+      if mark is not "" | "required" { return false }
+      entry.releases.push(Listed { line, version, is_marked: mark == "required" })
       true
     }
     ["calls", callee, ..] => {
@@ -188,7 +191,7 @@ pub fn Listing.file(self) -> Text {
   for entry in @services {
     file.add("service {entry.name} from {entry.current} to {entry.target}\n")
     for release in entry.releases {
-      file.add("release {release.version}\n")
+      file.add("release {release.version}{if release.is_marked { " required" } else { "" }}\n")
       for name, range in release.calls { file.add("calls {name} {range}\n") }
       for name in release.uncalled { file.add("calls {name} none\n") }
     }
