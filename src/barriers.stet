@@ -64,9 +64,10 @@ pub fn Barriers.find(self, region: Region, pin: Pin) -> Barrier? {
   none
 }
 
-// The newest release beyond the service's span that isn't barred.
+// The newest release beyond the service's span that's within reach, and isn't barred.
 pub fn Barriers.farthest_open(self, region: Region, service: Int) -> Int? {
-  for release in reverse region.span(service).high + 1..@clashes.target(service) + 1 {
+  high = region.span(service).high
+  for release in reverse high + 1..@clashes.reach(service, high) + 1 {
     if @find(region, Pin { service, release }) is none { return release }
   }
 

@@ -1,4 +1,5 @@
-// Which releases can't be live at the same time. This is all that the search knows of a fleet.
+// Which releases can't be live at the same time, and which can't be skipped. This is all that the
+// search knows of a fleet.
 import bitset { BitSet }
 import ./fleets { Fleet, Pin }
 import ./safety { accepts }
@@ -8,12 +9,17 @@ pub type Clashes {
   rows: List<List<Map<Int, BitSet>>>,
   // For each service, the others that it has had a clash with.
   pub readonly neighbors: List<Set<Int>>,
+  // For each service, its required releases, oldest first.
+  pub readonly required: List<List<Int>>,
 }
 
 pub fn Clashes.new(fleet: Fleet) -> Clashes {
   var clashes = Clashes {
     rows: fleet.services.map(service => service.releases.map(_ => Map<Int, BitSet>())),
     neighbors: fleet.services.map(_ => Set<Int>()),
+    required: List.filled_by(fleet.services.size, service => {
+      fleet.pins(service).filter(pin => fleet.is_required(pin)).map(pin => pin.release)
+    }),
   }
 
   for service in 0..fleet.services.size {
@@ -71,3 +77,10 @@ pub fn Clashes.services(self) -> List<Int> { List.filled_by(@rows.size, service 
 pub fn Clashes.target(self, service: Int) -> Int { @rows[service].size - 1 }
 
 pub fn Clashes.is_target(self, pin: Pin) -> Bool { pin.release == @target(pin.service) }
+
+pub fn Clashes.is_required(self, pin: Pin) -> Bool { @required[pin.service].has(pin.release) }
+
+// The farthest that one upgrade can go from this release: the next required one, or the target.
+pub fn Clashes.reach(self, service: Int, from: Int) -> Int {
+  @required[service].first_where(release => release > from) else @target(service)
+}

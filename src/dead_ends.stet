@@ -1,6 +1,6 @@
 // Evidence that no safe order exists, and a check of it that's proved to be sound.
 import ./fleets { Fleet, Pin, Upgrade }
-import ./safety { accepts, is_live, is_safe, may_call, running }
+import ./safety { accepts, is_live, is_safe, may_call, must_run, running }
 
 // A service runs one of the releases from `low` to `high`.
 pub data Span { service: Int, low: Int, high: Int }
@@ -8,7 +8,8 @@ pub data Span { service: Int, low: Int, high: Int }
 pub fn Span.size(self) -> Int { @high - @low + 1 }
 
 // The states that are within all these spans. None of them can reach the targets, because any
-// upgrade that leaves a span is unsupported, or leads into a dead end that's already known.
+// upgrade that leaves a span is unsupported, skips a required release, or leads into a dead end
+// that's already known.
 pub data DeadEnd { spans: List<Span> }
 
 pub fn DeadEnd.services(self) -> List<Int> { @spans.map(span => span.service).sorted() }
@@ -36,12 +37,16 @@ spec fn is_barred(fleet: Fleet, ends: [DeadEnd], end: DeadEnd, service: Int, to:
   }
 }
 
+spec fn skips_required(fleet: Fleet, span: Span, to: Int) -> Bool {
+  any release in span.high + 1..to { must_run(fleet, span.service, release) }
+}
+
 spec fn is_closed(fleet: Fleet, ends: [DeadEnd], end: DeadEnd) -> Bool {
   (every span in end.spans { 0 <= span.service < fleet.services.size })
     and (any span in end.spans { span.high < fleet.services[span.service].releases.size - 1 })
     and every span in end.spans {
       every to in span.high + 1..fleet.services[span.service].releases.size {
-        is_barred(fleet, ends, end, span.service, to)
+        skips_required(fleet, span, to) or is_barred(fleet, ends, end, span.service, to)
       }
     }
 }
@@ -76,17 +81,29 @@ fn check_barred(fleet: Fleet, ends: [DeadEnd], end: DeadEnd, pin: Pin) -> Bool {
     or ends.any(other => other.spans.all(outer => check_landing(end, pin, outer)))
 }
 
+fn check_exits(fleet: Fleet, ends: [DeadEnd], end: DeadEnd, span: Span) -> Bool {
+  proved require 0 <= span.service < fleet.services.size
+  claim if result {
+    every to in span.high + 1..fleet.services[span.service].releases.size {
+      skips_required(fleet, span, to) or is_barred(fleet, ends, end, span.service, to)
+    }
+  }
+
+  for release in span.high + 1..fleet.services[span.service].releases.size {
+    pin = Pin { service: span.service, release }
+    if not check_barred(fleet, ends, end, pin) { return false }
+    if fleet.is_required(pin) { return true }
+  }
+
+  true
+}
+
 fn check_closed(fleet: Fleet, ends: [DeadEnd], end: DeadEnd) -> Bool {
   claim if result { is_closed(fleet, ends, end) }
 
   if not end.spans.all(span => 0 <= span.service < fleet.services.size) { return false }
-  for span in end.spans {
-    for release in span.high + 1..fleet.services[span.service].releases.size {
-      if not check_barred(fleet, ends, end, Pin { service: span.service, release }) { return false }
-    }
-  }
-
-  end.spans.any(span => span.high < fleet.target(span.service))
+  end.spans.all(span => check_exits(fleet, ends, end, span))
+    and end.spans.any(span => span.high < fleet.target(span.service))
 }
 
 // Whether these are all dead ends, and the current versions are in one. This is rule 3 of NOTES.md.
@@ -113,10 +130,16 @@ spec fn is_inside(end: DeadEnd, order: [Upgrade], done: Int) -> Bool {
 // A safe order that's in a dead end is still in one after its next upgrade.
 proof fn never_leaves(fleet: Fleet, ends: [DeadEnd], end: DeadEnd, order: [Upgrade], done: Int) {
   require is_closed(fleet, ends, end), is_inside(end, order, done)
-  require safety.is_supported_at(fleet, order, done), safety.moves_forward_at(fleet, order, done)
+  require is_safe(fleet, order), 0 <= done < order.size
   claim is_inside(end, order, done + 1) or any other in ends { is_inside(other, order, done + 1) }
 
   upgrade = order[done]
+  prove every release in upgrade.from + 1..upgrade.to {
+    not must_run(fleet, upgrade.service, release)
+  } by {
+    if must_run(fleet, upgrade.service, release) { safety.never_skips(fleet, order, done, release) }
+  }
+
   prove every span in end.spans {
     is_live(order, done, span.service, running(order, done, span.service))
       and not clashes_with_span(fleet, upgrade.service, upgrade.to, span)

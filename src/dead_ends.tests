@@ -36,3 +36,20 @@ test "a dead end can't have the targets in it, or leave out a service that it re
   end = each(end_of([]), end_of([(0, 0, 2), (1, 0, 1)]), end_of([(0, 0, 1)]))
   expect not check_impossible(fleet_with("1"), [end])
 }
+
+test "a release that's beyond a required one is no way out of a dead end" {
+  mark = each("required", "")
+  fleet = fleet_file.parse("""
+    service web from 1 to 3
+      release 1
+        calls api 1
+      release 2 {mark}
+        calls api 2
+      release 3
+        calls api *
+    service api from 1 to 2
+      release 1
+      release 2
+    """)
+  expect check_impossible(fleet, [end_of([(0, 0, 0), (1, 0, 0)])]) == (mark == "required")
+}

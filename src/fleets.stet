@@ -26,6 +26,11 @@ pub fn Fleet.release(self, pin: Pin) -> edit Release {
 
 pub fn Fleet.target(self, service: Int) -> Int { @services[service].releases.size - 1 }
 
+// A mark has no effect on the current release or the target.
+pub fn Fleet.is_required(self, pin: Pin) -> Bool {
+  0 < pin.release < @target(pin.service) and @release(pin).is_marked
+}
+
 pub fn Fleet.pins(self, service: Int) -> List<Pin> {
   List.filled_by(@services[service].releases.size, release => Pin { service, release })
 }

@@ -1,6 +1,6 @@
 // A slow and obvious reader of the file format in README.md, which shares no code with the program.
 // It keeps versions and ranges as text.
-import ./model { World }
+import ./model { Move, World }
 
 pub data Listing { services: List<Entry> = [], bad_lines: List<Int> = [] }
 pub data Entry { line: Int, name: Text, current: Text, target: Text, releases: List<Listed> = [] }
@@ -221,7 +221,14 @@ pub fn Listing.world(self) -> World {
     accepted
   }))
 
-  World { services }
+  var marked = Set<Move>()
+  for service, releases in rollouts {
+    for at, release in releases {
+      if release.is_marked { marked.add((service, at)) }
+    }
+  }
+
+  World { services, marked }
 }
 
 // A release as a report names it.

@@ -23,6 +23,49 @@ test "prints an order with the one stop that's needed" with scenarios {
     """)
 }
 
+test "a neighbor waits until a required release has come and gone" with scenarios {
+  input = """
+    service db from 14 to 15
+      release 14
+      release 15
+    service api from 1 to 4
+      release 1
+        calls db >=14
+      release 2 required   # migrates the data
+        calls db 14.x
+      release 3
+        calls db 14.x || 15.x
+      release 4
+        calls db 15.x
+    """
+  expect_report(input, 0, """
+    Safe order, 4 upgrades:
+      1.  api  1 -> 2    (required stop)
+      2.  api  2 -> 3    (intermediate stop)
+      3.  db   14 -> 15
+      4.  api  3 -> 4
+    """)
+}
+
+test "a mark only counts strictly between the current release and the target" with scenarios {
+  input = """
+    service db from 12 to 15
+      release 16 required
+      release 15 required
+      release 14 required
+      release 13.5
+      release 13 required
+      release 12 required
+      release 11 required
+    """
+  expect_report(input, 0, """
+    Safe order, 3 upgrades:
+      1.  db  12 -> 13  (required stop)
+      2.  db  13 -> 14  (required stop)
+      3.  db  14 -> 15
+    """)
+}
+
 test "shows the cycle and its bridge when services are stuck" with scenarios {
   expect_report(stuck, 1, """
     No safe order exists among the listed releases.

@@ -2,15 +2,20 @@
 import random
 
 // Service n is named "sn", and its release r has the version r + 1. For each release, `services`
-// has the releases that it accepts of each service that it calls.
-pub data World { services: List<List<Map<Int, List<Int>>>> }
+// has the releases that it accepts of each service that it calls. Any release may be `marked`.
+pub data World { services: List<List<Map<Int, List<Int>>>>, marked: Set<Move> = Set() }
 
 // A service, and the release that it moves to.
 pub type Move = (Int, Int)
 
 // Ranges can have holes, narrow again and be on the service itself. The current versions are always
-// supported, and so are the targets.
-pub fn random_world(seed: Int, max_services: Int = 5, max_releases: Int = 4) -> World {
+// supported, and so are the targets. `marks` is the chance that a release is marked as required.
+pub fn random_world(
+  seed: Int,
+  max_services: Int = 5,
+  max_releases: Int = 4,
+  marks: F64 = 0.0,
+) -> World {
   var rng = random.new(seed), world = World { services: [] }
   sizes = List.filled_by(rng.between(1, max_services), _ => rng.between(1, max_releases))
   density = (0.5 + 3.0 * rng.float()) / F64(sizes.size)
@@ -33,6 +38,12 @@ pub fn random_world(seed: Int, max_services: Int = 5, max_releases: Int = 4) -> 
     world.services.push(releases)
   }
 
+  for service, size in sizes {
+    for release in 0..size {
+      if rng.chance(marks) { world.marked.add((service, release)) }
+    }
+  }
+
   world
 }
 
@@ -42,7 +53,8 @@ pub fn World.file(self) -> Text {
     file.add("service s{service} from 1 to {releases.size}\n")
     callees = Set.of(releases.flat_map(calls => calls.keys()))
     for release, calls in releases {
-      file.add("release {release + 1}\n")
+      mark = if @marked.has((service, release)) { " required" } else { "" }
+      file.add("release {release + 1}{mark}\n")
       for callee, accepted in calls {
         range = if accepted.is_empty() { "99" } else { accepted.map(r => "{r + 1}").join(" || ") }
         file.add("calls s{callee} {range}\n")
@@ -65,7 +77,7 @@ pub fn World.only(self, members: [Int]) -> World {
     for edit calls in services[service] { calls.retain((callee, _) => members.has(callee)) }
   }
 
-  World { services }
+  World { services, marked: @marked }
 }
 
 pub fn World.all_work_together(self, live: [Move]) -> Bool {
@@ -83,6 +95,10 @@ fn World.is_done(self, state: [Move]) -> Bool {
 
 fn World.after(self, state: [Move], move: Move) -> List<Move>? {
   if move.1 <= state[move.0].1 or not @all_work_together(state + [move]) { return none }
+  for skipped in state[move.0].1 + 1..move.1 {
+    if @marked.has((move.0, skipped)) { return none }
+  }
+
   state.map(pin => if pin.0 == move.0 { move } else { pin })
 }
 

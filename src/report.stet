@@ -34,6 +34,8 @@ fn order_table(fleet: Fleet, order: [Upgrade], bridges: [Pin] = []) -> Text {
     ]
     if bridges.has(upgrade.after()) {
       row.push("(bridge)")
+    } else if fleet.is_required(upgrade.after()) {
+      row.push("(required stop)")
     } else if upgrade.to < fleet.target(upgrade.service) {
       row.push("(intermediate stop)")
     }

@@ -54,13 +54,58 @@ pub spec fn moves_forward_at(fleet: Fleet, order: [Upgrade], done: Int) -> Bool 
     and order[done].from < order[done].to
 }
 
-// Rules 1 and 2 of NOTES.md.
+pub spec fn must_run(fleet: Fleet, service: Int, release: Int) -> Bool {
+  is_listed(fleet, service, release)
+    and 0 < release < fleet.services[service].releases.size - 1
+    and fleet.services[service].releases[release].is_marked
+}
+
+// One of the upgrades takes the service to this release.
+pub spec fn stops_at(order: [Upgrade], service: Int, release: Int) -> Bool {
+  any upgrade in order { upgrade.service == service and upgrade.to == release }
+}
+
+// Rule 9 of NOTES.md.
+pub spec fn runs_all_required(fleet: Fleet, order: [Upgrade]) -> Bool {
+  every service in 0..fleet.services.size {
+    every release in 0..fleet.services[service].releases.size {
+      if must_run(fleet, service, release) { stops_at(order, service, release) }
+    }
+  }
+}
+
+// Rules 1, 2 and 9 of NOTES.md.
 pub spec fn is_safe(fleet: Fleet, order: [Upgrade]) -> Bool {
   (every done in 0..order.size + 1 { is_supported_at(fleet, order, done) })
     and (every done in 0..order.size { moves_forward_at(fleet, order, done) })
+    and runs_all_required(fleet, order)
     and every service in 0..fleet.services.size {
       running(order, order.size, service) == fleet.services[service].releases.size - 1
     }
+}
+
+// A service never goes back, so no upgrade of a safe order jumps over a required release.
+pub proof fn never_skips(fleet: Fleet, order: [Upgrade], done: Int, release: Int) {
+  require is_safe(fleet, order), 0 <= done < order.size
+  require must_run(fleet, order[done].service, release)
+  claim not order[done].from < release < order[done].to
+
+  service = order[done].service
+  prove every at in 0..order.size {
+    if order[at].service == service { not order[done].from < order[at].to < order[done].to }
+  } by {
+    if at < done { never_goes_back(fleet, order, service, at + 1, done) }
+    if at > done { never_goes_back(fleet, order, service, done + 1, at) }
+  }
+}
+
+proof fn never_goes_back(fleet: Fleet, order: [Upgrade], service: Int, earlier: Int, later: Int) {
+  require every done in 0..order.size { moves_forward_at(fleet, order, done) }
+  require 0 <= earlier <= later <= order.size
+  claim running(order, earlier, service) <= running(order, later, service)
+  decreases later
+
+  if earlier < later { never_goes_back(fleet, order, service, earlier, later - 1) }
 }
 
 // Whether one release works with another, which it does if it never calls that service.
@@ -97,12 +142,23 @@ fn check_state(fleet: Fleet, state: [Int]) -> Bool {
   }
 }
 
+fn check_required(fleet: Fleet, order: [Upgrade]) -> Bool {
+  claim if result { runs_all_required(fleet, order) }
+
+  every service in 0..fleet.services.size {
+    every release in 0..fleet.services[service].releases.size {
+      not fleet.is_required(Pin { service, release })
+        or order.any(upgrade => upgrade.service == service and upgrade.to == release)
+    }
+  }
+}
+
 pub fn check_order(fleet: Fleet, order: [Upgrade]) -> Bool {
   claim if result { is_safe(fleet, order) }
 
   var state = List.filled(fleet.services.size, 0)
   if fleet.services.any(service => service.releases.is_empty()) { return false }
-  if not check_state(fleet, state) { return false }
+  if not check_required(fleet, order) or not check_state(fleet, state) { return false }
   for done, upgrade in order {
     invariant is_state(fleet, state) and is_supported(fleet, state)
     invariant every service in 0..state.size { state[service] == running(order, done, service) }

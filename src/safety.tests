@@ -15,6 +15,14 @@ test "an order has to lead from the current versions to the targets" {
   expect not check_order(fleet, order_of([(0, 0, 2), (0, 2, 1), (0, 1, 2)]))
 }
 
+test "an order has to stop at a required release" {
+  fleet =
+    fleet_file.parse("service a from 1 to 4\nrelease 1\nrelease 2\nrelease 3 required\nrelease 4")
+  expect check_order(fleet, order_of([(0, 0, 2), (0, 2, 3)]))
+  expect not check_order(fleet, order_of([(0, 0, 3)]))
+  expect not check_order(fleet, order_of([(0, 0, 1), (0, 1, 3)]))
+}
+
 test "old and new copies of a service that calls itself have to accept each other" {
   (old_range, new_range) = (each("1", "*"), each("2", "*"))
   fleet = fleet_file.parse(
@@ -24,9 +32,10 @@ test "old and new copies of a service that calls itself have to accept each othe
 }
 
 test "the check agrees with the model on shuffled orders" {
+  marks = each(0.0, 0.3)
   var safe_count = 0
   for seed in 0..2000 {
-    world = model.random_world(seed)
+    world = model.random_world(seed, marks: marks)
     var rng = random.new(-seed), order = List<Upgrade>(), state = world.services.map(_ => 0)
     for _ in 0..40 {
       service = rng.below(state.size)

@@ -62,16 +62,17 @@ fn Search.run(edit self, pin: Pin) {
 }
 
 // Upgrades until nothing can move. It takes an intermediate stop only while no service can go
-// straight to its target.
+// straight to its next required release or its target.
 fn Search.advance(edit self, members: [Int]) {
   var direct = Worklist(), indirect = Worklist()
   for service in members { direct.add(service) }
   loop {
     while direct.pop() is some(service) {
-      target = Pin { service, release: @barriers.clashes.target(service) }
-      if @running(service) == target { continue }
-      if @barriers.find(@state, target) is none {
-        @upgrade(target, edit direct)
+      live = @running(service)
+      goal = Pin { service, release: @barriers.clashes.reach(service, live.release) }
+      if live == goal { continue }
+      if @barriers.find(@state, goal) is none {
+        @upgrade(goal, edit direct)
       } else {
         indirect.add(service)
       }

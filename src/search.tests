@@ -17,9 +17,10 @@ fn outcome_of(file: Str) -> (Outcome, Int) {
 }
 
 test "an order is found whenever the model has one" {
+  marks = each(0.0, 0.4)
   var found_count = 0
   for seed in 0..3000 {
-    world = model.random_world(seed)
+    world = model.random_world(seed, marks: marks)
     match outcome_of(world.file()).0 {
       :found(order) => {
         expect world.is_safe(order.map(upgrade => (upgrade.service, upgrade.to)))

@@ -17,7 +17,8 @@ pub fn without_needless(clashes: Clashes, take order: List<Upgrade>) -> List<Upg
 
 fn skip_stop(clashes: Clashes, edit order: List<Upgrade>, arrival: Int) -> Bool {
   service = order[arrival].service
-  if clashes.is_target(order[arrival].after()) { return false }
+  stop = order[arrival].after()
+  if clashes.is_target(stop) or clashes.is_required(stop) { return false }
 
   later = order[arrival + 1..]
   departure = later.find_where(upgrade => upgrade.service == service)

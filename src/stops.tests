@@ -19,9 +19,10 @@ fn has_needless_stop(world: World, moves: [Move]) -> Bool {
 }
 
 test "the order stays safe, and has no stop left that could be skipped" {
+  marks = each(0.0, 0.15)
   var shortened_count = 0
   for seed in 0..3000 {
-    world = model.random_world(seed, max_releases: 7)
+    world = model.random_world(seed, max_releases: 7, marks: marks)
     table = Clashes(fleet_file.parse(world.file()))
     var known = List<DeadEnd>()
     :found(order) = search.find_order(table, table.services(), edit known) else continue

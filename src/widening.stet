@@ -81,7 +81,8 @@ fn Trap.swap_in(edit self, span: Span) -> Span {
 fn Trap.dead_end(self, members: [Int]) -> DeadEnd {
   var involved = Set<Int>()
   for service in members {
-    for release in @region.span(service).high + 1..=@barriers.clashes.target(service) {
+    high = @region.span(service).high
+    for release in high + 1..=@barriers.clashes.reach(service, high) {
       involved.add(service)
       match @barriers.find(@region, Pin { service, release }) else panic("nothing leaves a trap") {
         :clash(other) => { involved.add(other) }
