@@ -163,6 +163,14 @@ pub fn Entry.rollout(self) -> List<Listed> {
     .sorted_by(release => numbers(release.version))
 }
 
+// The marked releases that are strictly between the current one and the target, in order.
+pub fn Entry.required(self) -> List<Label> {
+  @rollout()
+    .filter(release => release.is_marked)
+    .filter(release => numbers(@current) < numbers(release.version) < numbers(@target))
+    .map(release => Label { service: @name, version: release.version })
+}
+
 // The services for which some release in the entry's rollout has a range, in the file's order.
 pub fn Listing.called_by(self, entry: Entry) -> List<Text> {
   rollout = entry.rollout()

@@ -152,6 +152,60 @@ test "names the calls that are unsupported at either end" with scenarios {
     """)
 }
 
+test "names the calls that keep each required release from ever running" with scenarios {
+  input = """
+    service reports at 1.0
+      release 1.0
+        calls db 12.x || 14.x
+    service db from 12 to 14
+      release 12
+        calls auth 5.x
+      release 13 required
+        calls auth 4.x
+      release 14
+        calls auth 5.x
+    service api from 1 to 3
+      release 1
+        calls api *
+      release 2 required
+        calls api 1.x || 3.x
+      release 3
+        calls api *
+    service auth at 5.1
+      release 5.1
+    """
+  expect_report(input, 1, """
+    No safe order: a required release can never run.
+
+    While db 13 is live:
+      reports 1.0 needs db 12.x || 14.x, not 13
+      db 13 needs auth 4.x, not 5.1
+
+    While api 2 is live:
+      api 2 needs api 1.x || 3.x, not 2
+    """)
+}
+
+test "an unsupported end is reported in place of a release that can never run" with scenarios {
+  input = """
+    service api from 1 to 3
+      release 1
+        calls db 14.x
+      release 2 required
+        calls db 13.x
+      release 3
+        calls db 15.x
+    service db at 14
+      release 14
+    """
+  expect_report(input, 1, """
+    No safe order: it would begin or end in an unsupported state.
+
+    At the target versions:
+      api 3 needs db 15.x, not 14
+    """)
+}
+
 test "a release that says 'none' doesn't hold that service back" with scenarios {
   input = """
     service db from 14 to 15

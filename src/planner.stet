@@ -7,6 +7,7 @@ import ./clashes { Clashes }
 import ./dead_ends { DeadEnd }
 import ./deadlocks { Deadlock }
 import ./fleets { BadCall, Fleet, Pin, Upgrade }
+import ./obstacles { Obstacle, names_obstacles }
 import ./safety { current_state, is_safe, names_unsupported, target_state }
 import ./search
 import ./stops
@@ -14,6 +15,7 @@ import ./stops
 pub type Verdict =
   | safe(List<Upgrade>)
   | unsupported(now: List<BadCall>, at_target: List<BadCall>)
+  | unrunnable(List<Obstacle>)
   | stuck(List<Deadlock>, Proposal)
 
 pub fn plan(fleet: Fleet) -> Verdict {
@@ -31,12 +33,25 @@ pub fn plan(fleet: Fleet) -> Verdict {
   claim match result {
     :unsupported(at_start, at_end) => names_unsupported(fleet, current_state(fleet), at_start)
       and names_unsupported(fleet, target_state(fleet), at_end)
-    :safe(_) | :stuck(_, _) => names_unsupported(fleet, current_state(fleet), [])
+    :safe(_) | :unrunnable(_) | :stuck(_, _) => names_unsupported(fleet, current_state(fleet), [])
       and names_unsupported(fleet, target_state(fleet), [])
+  }
+
+  // Otherwise, so is every call that keeps a required release from ever running.
+  claim match result {
+    :unsupported(_, _) => true
+    :unrunnable(named) => not named.is_empty() and names_obstacles(fleet, named)
+    :safe(_) | :stuck(_, _) => names_obstacles(fleet, [])
   }
 
   (now, at_target) = safety.bad_calls_at_ends(fleet)
   if not now.is_empty() or not at_target.is_empty() { return :unsupported(now, at_target) }
+
+  in_the_way = obstacles.find(fleet)
+  if not in_the_way.is_empty() {
+    proof obstacles.rules_out_every_order(fleet, in_the_way[0])
+    return :unrunnable(in_the_way)
+  }
 
   table = Clashes(fleet)
   var ends = List<DeadEnd>()

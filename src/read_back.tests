@@ -3,7 +3,7 @@
 import ./drawn_files { sample_versions }
 import ./listings { Label, Listed, Listing, numbers }
 
-pub type Answer = nothing_to_do | safe | unsupported | stuck
+pub type Answer = nothing_to_do | safe | unsupported | unrunnable | stuck
 
 // Expects the report to be true of the file, and returns the kind of answer that it had to give.
 pub fn expect_true(file: Str, report: Str) -> ignorable Answer {
@@ -15,6 +15,13 @@ pub fn expect_true(file: Str, report: Str) -> ignorable Answer {
   if not complaints.is_empty() {
     expect report == "No safe order: it would begin or end in an unsupported state.\n{complaints}"
     return :unsupported
+  }
+
+  blocks = unrunnable_blocks(listing)
+  if not blocks.is_empty() {
+    expect report == "No safe order: a required release can never run.\n{blocks}"
+    expect not listing.world().has_safe_order()
+    return :unrunnable
   }
 
   if listing.current() == listing.targets() {
@@ -40,6 +47,22 @@ pub fn expect_true(file: Str, report: Str) -> ignorable Answer {
 fn complaint_list(which: Str, complaints: [Text]) -> Text {
   if complaints.is_empty() { return "" }
   "\nAt the {which} versions:\n  {complaints.join("\n  ")}\n"
+}
+
+// Tries each required release beside just the services that aren't being upgraded.
+fn unrunnable_blocks(listing: Listing) -> Text {
+  targets = listing.targets()
+  fixed = listing.current().filter(label => targets.has(label))
+  var blocks = ""
+  for required in listing.services.flat_map(entry => entry.required()) {
+    live = ((copy fixed) + [required]).sorted_by(label => listing.position(label.service))
+    complaints = listing.complaints(live)
+    if complaints.is_empty() { continue }
+    blocks.add("\nWhile {required.service} {required.version} is live:\n")
+    blocks.add("  {complaints.join("\n  ")}\n")
+  }
+
+  blocks
 }
 
 fn paragraphs(report: Str, start: Str) -> List<Text> {
@@ -75,8 +98,8 @@ pub fn expect_order_works(listing: Listing, report: Str) -> ignorable (Listing, 
   (amended, bridges)
 }
 
-// Carries out a printed order, and expects rules 1 and 2 of NOTES.md to hold. Returns what's live
-// during each upgrade.
+// Carries out a printed order, and expects rules 1, 2 and 9 of NOTES.md to hold. Returns what's
+// live during each upgrade.
 fn replay(listing: Listing, rows: [Str], bridges: [Label]) -> ignorable List<List<Label>> {
   var state = listing.current(), periods = List<List<Label>>()
   targets = listing.targets()
@@ -86,7 +109,10 @@ fn replay(listing: Listing, rows: [Str], bridges: [Label]) -> ignorable List<Lis
     next = Label { service, version: to }
     position = listing.position(service)
     expect number == "{at + 1}." and from == state[position].version and numbers(from) < numbers(to)
-    remark = if bridges.has(next) { "(bridge)" } else { "(intermediate stop)" }
+    required = listing.entry(service).required()
+    expect not required.any(label => numbers(from) < numbers(label.version) < numbers(to))
+    stop = if required.has(next) { "(required stop)" } else { "(intermediate stop)" }
+    remark = if bridges.has(next) { "(bridge)" } else { stop }
     expect words[5..].join(" ") == if targets.has(next) { "" } else { remark }
 
     live = (copy state) + [next]

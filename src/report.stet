@@ -3,6 +3,7 @@ import unicode
 import ./bridges { Bridge, Proposal }
 import ./deadlocks { Deadlock, Wait }
 import ./fleets { BadCall, Call, Fleet, Pin, Upgrade }
+import ./obstacles { Obstacle }
 import ./planner { Verdict }
 
 pub fn describe(fleet: Fleet, verdict: Verdict) -> Text {
@@ -13,6 +14,8 @@ pub fn describe(fleet: Fleet, verdict: Verdict) -> Text {
       "No safe order: it would begin or end in an unsupported state.\n"
         + bad_call_list(fleet, "current", now)
         + bad_call_list(fleet, "target", at_target)
+    :unrunnable(found) =>
+      "No safe order: a required release can never run.\n" + obstacle_list(fleet, found)
     :stuck(found, proposal) => "No safe order exists among the listed releases.\n"
       + found.map(deadlock => cycle(fleet, deadlock)).join("")
       + remedy(proposal)
@@ -49,6 +52,16 @@ fn order_table(fleet: Fleet, order: [Upgrade], bridges: [Pin] = []) -> Text {
 fn bad_call_list(fleet: Fleet, which: Str, calls: [BadCall]) -> Text {
   if calls.is_empty() { return "" }
   "\nAt the {which} versions:\n" + calls.map(call => "  {bad_call(fleet, call)}\n").join("")
+}
+
+fn obstacle_list(fleet: Fleet, found: [Obstacle]) -> Text {
+  var text = ""
+  for block in found.chunks_by(obstacle => obstacle.required) {
+    text.add("\nWhile {label(fleet, block[0].required)} is live:\n")
+    for obstacle in block { text.add("  {bad_call(fleet, obstacle.call)}\n") }
+  }
+
+  text
 }
 
 fn bad_call(fleet: Fleet, bad: BadCall) -> Text {

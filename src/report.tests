@@ -3,6 +3,7 @@ import ./fleet_file
 import ./listings { Label, Listing }
 import ./model
 import ./read_back { Answer }
+import ./safety
 
 fn report_for(file: Str) -> Text {
   fleet = fleet_file.parse(file)
@@ -17,7 +18,27 @@ test "the report on a drawn file is true, as it's printed" {
     counts.increment(read_back.expect_true(file, report_for(file)))
   }
 
-  for answer in Answer.all { expect counts[answer] > 100 }
+  // These files have no marks.
+  for answer in Answer.all.filter(answer => answer != :unrunnable) { expect counts[answer] > 100 }
+}
+
+test "the report on a drawn file with marks is true, as it's printed" {
+  set_time_limit(120s)
+  var counts = Map<Answer, Int>()
+  for seed in 0..3000 {
+    file = drawn_files.random_file(seed, marks: 0.5)
+    if is_stuck(file) { continue }  // These get no advice yet.
+    counts.increment(read_back.expect_true(file, report_for(file)))
+  }
+
+  for answer in Answer.all.filter(answer => answer != :stuck) { expect counts[answer] > 100 }
+}
+
+fn is_stuck(file: Str) -> Bool {
+  fleet = fleet_file.parse(file)
+  safety.bad_calls_at_ends(fleet) is ([], [])
+    and obstacles.find(fleet).is_empty()
+    and not listings.read(file).world().has_safe_order()
 }
 
 test "the report on a model's file is true, as it's printed" {

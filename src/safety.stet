@@ -230,7 +230,7 @@ proof fn passes_through(fleet: Fleet, order: [Upgrade], done: Int, state: [Int])
   claim is_supported(fleet, state)
 }
 
-fn bad_calls(fleet: Fleet, state: [Int]) -> List<BadCall> {
+pub fn bad_calls(fleet: Fleet, state: [Int]) -> List<BadCall> {
   claim names_unsupported(fleet, state, result)
   claim result.is_empty() or not is_supported(fleet, state)
 
