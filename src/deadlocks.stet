@@ -1,4 +1,4 @@
-// Finds the services that are stuck, and the cycle in which they wait for each other.
+// Finds the services that are stuck, and any cycle in which they wait for each other.
 import ./clashes { Clashes }
 import ./dead_ends { DeadEnd }
 import ./fleets { BadCall, Fleet, Pin }
@@ -20,8 +20,16 @@ pub fn Wait.cause(self, fleet: Fleet) -> BadCall {
 // A group of services that has no safe order even by itself, but has one without any one member.
 pub data Deadlock {
   state: List<Pin>,   // where the members are, once they've upgraded until none can
-  waits: List<Wait>,  // one for each of their later releases
-  cycle: List<Pin>,   // each waits for the next, and the last for the first
+  waits: List<Wait>,  // one for each of their later releases, up to the next that's required
+  // each waits for the next, and the last for the first. It's empty if there's none
+  cycle: List<Pin>,
+}
+
+// If the waits form no cycle, they end at a required release that a finished service blocks.
+pub fn Deadlock.wait_for_finished(self, fleet: Fleet) -> Wait {
+  @waits.first_where(wait => {
+    fleet.is_required(wait.blocked) and wait.blocker.release == fleet.target(wait.blocker.service)
+  }) else panic("nothing that has finished blocks a target")
 }
 
 // Returns none if these services have a safe order. Their targets have to work together.
@@ -38,12 +46,12 @@ pub fn find(clashes: Clashes, services: [Int], edit known: List<DeadEnd>) -> Dea
 
   state = search.standstill(clashes, members)
   waits = state.flat_map(pin => waits_of(clashes, state, pin))
-  Deadlock { state, waits, cycle: cycle_in(clashes, state, waits) }
+  Deadlock { state, waits, cycle: cycle_in(state, waits) }
 }
 
 fn waits_of(clashes: Clashes, state: [Pin], pin: Pin) -> List<Wait> {
   var waits = List<Wait>()
-  for release in pin.release + 1..=clashes.target(pin.service) {
+  for release in pin.release + 1..=clashes.reach(pin.service, pin.release) {
     blocked = Pin { service: pin.service, release }
     blocker = state.first_where(live => clashes.has(blocked, live))
       else panic("at a standstill, every upgrade is blocked")
@@ -53,20 +61,28 @@ fn waits_of(clashes: Clashes, state: [Pin], pin: Pin) -> List<Wait> {
   waits
 }
 
-// The targets work together, so what blocks a target hasn't finished either. Following the waits
-// therefore always comes round to a service again, if only by its waiting for its own old copies.
-fn cycle_in(clashes: Clashes, state: [Pin], waits: [Wait]) -> List<Pin> {
-  var path = List<Pin>()
-  var pin = state.first_where(live => not clashes.is_target(live)) else panic("one is stuck")
+// Follows the waits until they come round to a service again, if only by its waiting for its own
+// copies, and turns back where they lead to none. What blocks a target hasn't finished either, so
+// only a required release can leave them without a cycle.
+fn cycle_in(state: [Pin], waits: [Wait]) -> List<Pin> {
+  var path = List<Pin>(), ruled_out = Set<Pin>()
   loop {
-    if path.find(pin) is some(start) { return path[start..] }
-    path.push(pin)
-    for_another = waits.first_where(wait => {
-      wait.blocked.service == pin.service
-        and wait.blocker != pin
-        and not clashes.is_target(wait.blocker)
-    })
+    if path.is_empty() {
+      path.push(state.first_where(live => not ruled_out.has(live)) else return [])
+    }
 
-    if for_another is some(wait) { pin = wait.blocker }
+    pin = path[path.size - 1]
+    blockers = waits
+      .filter(wait => wait.blocked.service == pin.service and not ruled_out.has(wait.blocker))
+      .map(wait => wait.blocker)
+    if blockers.is_empty() {
+      ruled_out.add(pin)
+      _ = path.pop()
+      continue
+    }
+
+    next = blockers.first_where(blocker => blocker != pin) else pin
+    if path.find(next) is some(start) { return path[start..] }
+    path.push(next)
   }
 }

@@ -1,11 +1,15 @@
 import ./fleet_file
 import ./model
+import ./obstacles
 
 test "the group is stuck by itself, needs every member for that, and waits in its cycle" {
+  marks = each(0.0, 0.5)
   var cycle_sizes = Set<Int>()
   for seed in 0..3000 {
-    world = model.random_world(seed)
-    table = Clashes(fleet_file.parse(world.file()))
+    world = model.random_world(seed, marks: marks)
+    fleet = fleet_file.parse(world.file())
+    if not obstacles.find(fleet).is_empty() { continue }
+    table = Clashes(fleet)
     var known = List<DeadEnd>()
     deadlock = find(table, table.services(), edit known) else continue
     members = deadlock.state.map(pin => pin.service)
@@ -28,8 +32,25 @@ test "the group is stuck by itself, needs every member for that, and waits in it
       )
     }
 
+    if deadlock.cycle.is_empty() { expect deadlock.waits.has(deadlock.wait_for_finished(fleet)) }
+
     cycle_sizes.add(deadlock.cycle.size)
   }
 
-  expect cycle_sizes.has_all(Set.of([1, 2, 3])) and not cycle_sizes.has(0)
+  expect cycle_sizes.has_all(Set.of([1, 2, 3])) and cycle_sizes.has(0) == (marks > 0.0)
+}
+
+// Five services have come to a stop, and each pair is one that waits and the one that it waits for.
+fn cycle_of(pairs: [(Int, Int)]) -> List<Int> {
+  state = List.filled_by(5, service => Pin { service, release: 0 })
+  waits = pairs.map(((from, to)) => Wait { blocked: state[from].shifted(1), blocker: state[to] })
+  cycle_in(state, waits).map(pin => pin.service)
+}
+
+test "a cycle is found behind waits that lead nowhere, and none is made up" {
+  expect cycle_of([(0, 1), (0, 2), (1, 2), (3, 0)]) == []
+  expect cycle_of([(0, 1), (1, 2), (0, 3), (3, 0)]) == [0, 3]
+  expect cycle_of([(0, 1), (2, 0), (2, 3), (3, 4), (4, 3)]) == [3, 4]
+  expect cycle_of([(0, 0), (0, 1), (1, 2)]) == [0]
+  expect cycle_of([(0, 0), (0, 1), (1, 0)]) == [0, 1]
 }

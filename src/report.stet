@@ -17,7 +17,7 @@ pub fn describe(fleet: Fleet, verdict: Verdict) -> Text {
     :unrunnable(found) =>
       "No safe order: a required release can never run.\n" + obstacle_list(fleet, found)
     :stuck(found, proposal) => "No safe order exists among the listed releases.\n"
-      + found.map(deadlock => cycle(fleet, deadlock)).join("")
+      + found.map(deadlock => stuck_group(fleet, deadlock)).join("")
       + remedy(proposal)
   }
 }
@@ -71,10 +71,20 @@ fn bad_call(fleet: Fleet, bad: BadCall) -> Text {
   "{label(fleet, bad.caller)} needs {needed}, not {version(fleet, bad.callee)}"
 }
 
-fn cycle(fleet: Fleet, deadlock: Deadlock) -> Text {
+fn holdup(fleet: Fleet, deadlock: Deadlock) -> Text {
+  if deadlock.cycle.is_empty() {
+    Wait { blocked, blocker } = deadlock.wait_for_finished(fleet)
+    (waiting, finished) = (name(fleet, blocked.service), name(fleet, blocker.service))
+    return "Blocked: {waiting} waits for {finished}, which is at its target"
+  }
+
   names = deadlock.cycle.map(pin => name(fleet, pin.service))
   meaning = if names.size == 1 { "it waits for its own copies" } else { "each waits for the next" }
-  var text = "\nCycle: {names.join(" -> ")} -> {names[0]} ({meaning})\n"
+  "Cycle: {names.join(" -> ")} -> {names[0]} ({meaning})"
+}
+
+fn stuck_group(fleet: Fleet, deadlock: Deadlock) -> Text {
+  var text = "\n{holdup(fleet, deadlock)}\n"
   text.add("  Upgrades come to a stop at {labels(fleet, deadlock.state)}:\n")
   for wait in deadlock.waits {
     upgrade = "{name(fleet, wait.blocked.service)} can't go to {version(fleet, wait.blocked)}"
