@@ -2,16 +2,12 @@
 // that's proved to enforce it. Without that, a safe order for the proposal would mean nothing.
 import ./bridges { Bridge, Proposal }
 import ./fleets { Call, Fleet, Pin, Release }
-import ./safety { is_listed, is_live, is_safe, may_call, running }
+import ./safety { is_listed, is_live, is_safe, may_call, must_run, running, stops_at }
 import ./versions { Version }
 
 // Where one of the user's releases is, once the bridges are listed too.
 pub spec fn moved(advice: [Bridge], service: Int, release: Int) -> Int {
-  is_after = any bridge in advice {
-    bridge.pin.service == service and bridge.pin.release <= release
-  }
-
-  if is_after { release + 1 } else { release }
+  release + advice.count(bridge => bridge.site.service == service and bridge.site.release < release)
 }
 
 spec fn is_numbered(fleet: Fleet, pin: Pin, version: Version) -> Bool {
@@ -26,8 +22,8 @@ spec fn keeps_call(proposal: Proposal, service: Int, release: Int, was: Call, no
       == (was.range.admits(version) or any bridge in proposal.bridges {
         bridge.pin.service == was.service
           and is_numbered(proposal.fleet, bridge.pin, version)
-          and any caller in bridge.widened {
-            caller.service == service and caller.release == release
+          and any widening in bridge.widened {
+            widening.caller.service == service and widening.caller.release == release
           }
       })
   }
@@ -42,6 +38,7 @@ spec fn keeps_release(fleet: Fleet, proposal: Proposal, service: Int, release: I
   was = fleet.services[service].releases[release]
   now = proposal.fleet.services[service].releases[place]
   now.version == was.version
+    and now.is_marked == was.is_marked
     and now.calls.size == was.calls.size
     and every at, call in was.calls { keeps_call(proposal, service, place, call, now.calls[at]) }
 }
@@ -60,33 +57,45 @@ spec fn has_callees_of(bridge: Release, neighbor: Release) -> Bool {
   }
 }
 
-// A bridge has a new number between two of the user's releases, and calls all that they do.
-spec fn fits(fleet: Fleet, amended: Fleet, pin: Pin) -> Bool {
-  Pin { service, release } = pin
-  if release == 0
-      or not is_listed(fleet, service, release)
-      or not is_listed(amended, service, release) {
+// A bridge has a new number between two of the user's releases, calls all that they do, and has no
+// mark.
+spec fn fits(fleet: Fleet, proposal: Proposal, advised: Bridge) -> Bool {
+  Pin { service, release } = advised.site
+  place = moved(proposal.bridges, service, release) + 1
+  if release < 0
+      or not is_listed(fleet, service, release + 1)
+      or not is_listed(proposal.fleet, service, place) {
     return false
   }
 
   listed = fleet.services[service].releases
-  bridge = amended.services[service].releases[release]
-  has_callees_of(bridge, listed[release - 1])
+  bridge = proposal.fleet.services[service].releases[place]
+  advised.pin.service == service
+    and advised.pin.release == place
+    and not bridge.is_marked
     and has_callees_of(bridge, listed[release])
-    and (every at in 0..release { listed[at].version.rank < bridge.version.rank })
-    and every at in release..listed.size { bridge.version.rank < listed[at].version.rank }
+    and has_callees_of(bridge, listed[release + 1])
+    and (every at in 0..release + 1 { listed[at].version.rank < bridge.version.rank })
+    and every at in release + 1..listed.size { bridge.version.rank < listed[at].version.rank }
 }
 
-spec fn has_one_per_service(advice: [Bridge]) -> Bool {
+// If both sites are in one service, the second is in a later stretch.
+spec fn are_apart(fleet: Fleet, first: Pin, second: Pin) -> Bool {
+  first.service != second.service or any release in first.release + 1..second.release + 1 {
+    must_run(fleet, first.service, release)
+  }
+}
+
+spec fn has_one_per_stretch(fleet: Fleet, advice: [Bridge]) -> Bool {
   every at, bridge in advice {
-    every earlier in 0..at { advice[earlier].pin.service != bridge.pin.service }
+    every earlier in 0..at { are_apart(fleet, advice[earlier].site, bridge.site) }
   }
 }
 
 pub spec fn is_amendment(fleet: Fleet, proposal: Proposal) -> Bool {
   proposal.fleet.services.size == fleet.services.size
-    and has_one_per_service(proposal.bridges)
-    and (every bridge in proposal.bridges { fits(fleet, proposal.fleet, bridge.pin) })
+    and has_one_per_stretch(fleet, proposal.bridges)
+    and (every bridge in proposal.bridges { fits(fleet, proposal, bridge) })
     and every service in 0..fleet.services.size { keeps_service(fleet, proposal, service) }
 }
 
@@ -94,37 +103,50 @@ pub fn check(fleet: Fleet, proposal: Proposal) -> Bool {
   claim if result { is_amendment(fleet, proposal) }
 
   for at, bridge in proposal.bridges {
-    if proposal.bridges[..at].any(other => other.pin.service == bridge.pin.service) { return false }
-    if not check_bridge(fleet, proposal.fleet, bridge.pin) { return false }
+    if not proposal.bridges[..at].all(earlier => check_apart(fleet, earlier.site, bridge.site)) {
+      return false
+    }
+
+    if not check_bridge(fleet, proposal, bridge) { return false }
   }
 
   proposal.fleet.services.size == fleet.services.size
     and every service in 0..fleet.services.size { check_service(fleet, proposal, service) }
 }
 
-fn check_bridge(fleet: Fleet, amended: Fleet, pin: Pin) -> Bool {
-  claim if result { fits(fleet, amended, pin) }
+fn check_apart(fleet: Fleet, first: Pin, second: Pin) -> Bool {
+  claim if result { are_apart(fleet, first, second) }
 
-  listed = fleet.services[pin.service].releases
-  if not 0 < pin.release < listed.size { return false }
+  first.service != second.service or any release in first.release + 1..second.release + 1 {
+    fleet.is_required(Pin { service: first.service, release })
+  }
+}
 
-  bridge = amended.release(pin)
-  listed[pin.release - 1].calls.all(call => bridge.call_to(call.service) is not none)
-    and listed[pin.release].calls.all(call => bridge.call_to(call.service) is not none)
-    and listed[..pin.release].all(older => older.version.rank < bridge.version.rank)
-    and listed[pin.release..].all(newer => bridge.version.rank < newer.version.rank)
+fn check_bridge(fleet: Fleet, proposal: Proposal, advised: Bridge) -> Bool {
+  claim if result { fits(fleet, proposal, advised) }
+
+  site = advised.site
+  listed = fleet.services[site.service].releases
+  if not 0 <= site.release < listed.size - 1 { return false }
+  if advised.pin != place_of(proposal.bridges, site).shifted(1) { return false }
+
+  bridge = proposal.fleet.release(advised.pin)
+  not bridge.is_marked
+    and listed[site.release].calls.all(call => bridge.call_to(call.service) is not none)
+    and listed[site.release + 1].calls.all(call => bridge.call_to(call.service) is not none)
+    and listed[..site.release + 1].all(older => older.version.rank < bridge.version.rank)
+    and listed[site.release + 1..].all(newer => bridge.version.rank < newer.version.rank)
 }
 
 fn place_of(advice: [Bridge], pin: Pin) -> Pin {
   claim result.service == pin.service and result.release == moved(advice, pin.service, pin.release)
 
-  is_after =
-    advice.any(bridge => bridge.pin.service == pin.service and bridge.pin.release <= pin.release)
-  if is_after { pin.shifted(1) } else { pin }
+  pin.shifted(
+    advice.count(bridge => bridge.site.service == pin.service and bridge.site.release < pin.release)
+  )
 }
 
 fn check_service(fleet: Fleet, proposal: Proposal, service: Int) -> Bool {
-  proved require has_one_per_service(proposal.bridges)
   claim if result { keeps_service(fleet, proposal, service) }
 
   target = place_of(proposal.bridges, Pin { service, release: fleet.target(service) })
@@ -136,34 +158,36 @@ fn check_service(fleet: Fleet, proposal: Proposal, service: Int) -> Bool {
 }
 
 fn check_release(fleet: Fleet, proposal: Proposal, pin: Pin) -> Bool {
-  proved require has_one_per_service(proposal.bridges)
   claim if result { keeps_release(fleet, proposal, pin.service, pin.release) }
 
   place = place_of(proposal.bridges, pin)
   was = fleet.release(pin)
   now = proposal.fleet.release(place)
   now.version == was.version
+    and now.is_marked == was.is_marked
     and now.calls.size == was.calls.size
     and every at, call in was.calls { check_call(proposal, place, call, now.calls[at]) }
 }
 
 fn check_call(proposal: Proposal, caller: Pin, was: Call, now: Call) -> Bool {
-  proved require has_one_per_service(proposal.bridges)
   claim if result {
     keeps_call(proposal, caller.service, caller.release, was, now)
   }
 
-  bridge =
-    proposal.bridges.first_where(other => other.pin.service == was.service) else return now == was
-  if not bridge.widened.has(caller) { return now == was }
-
   var advised = copy was
-  advised.range.widen(proposal.fleet.release(bridge.pin).version)
+  for bridge in proposal.bridges {
+    if bridge.pin.service != was.service { continue }
+    widening = bridge.widened.first_where(other => other.caller == caller) else continue
+    advised.range.widen(proposal.fleet.release(bridge.pin).version)
+    if widening.call != advised { return false }
+  }
+
   now == advised
 }
 
 // The harm that bridges must never do. It's judged by the user's own ranges, before any is widened:
-// releases that the user listed only meet if they work together, and all reach the user's targets.
+// releases that the user listed only meet if they work together, those that the user requires are
+// all run, and all services reach the user's targets.
 pub spec fn honors(fleet: Fleet, proposal: Proposal) -> Bool {
   Proposal { bridges: advice, order, .. } = proposal
   (every done in 0..order.size + 1 {
@@ -176,6 +200,13 @@ pub spec fn honors(fleet: Fleet, proposal: Proposal) -> Bool {
       }
     }
   })
+    and (every service, listed in fleet.services {
+      every release in 0..listed.releases.size {
+        if must_run(fleet, service, release) {
+          stops_at(order, service, moved(advice, service, release))
+        }
+      }
+    })
     and every service, listed in fleet.services {
       running(order, order.size, service) == moved(advice, service, listed.releases.size - 1)
     }

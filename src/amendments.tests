@@ -32,11 +32,13 @@ type Fault =
   | widened_too_far
   | unmentioned_widening
   | unmade_widening
+  | misreported_widening
   | unmentioned_bridge
   | repeated_bridge
   | bridge_numbered_as_current
   | bridge_numbered_as_target
   | bridge_without_a_callee
+  | marked_bridge
 
 fn introduce(fault: Fault, edit proposal: Proposal) {
   (db, web, log) = (0, 1, 2)
@@ -54,7 +56,11 @@ fn introduce(fault: Fault, edit proposal: Proposal) {
     :wider_range => services[web].releases[0].calls[1].range.widen(stray)
     :widened_too_far => services[web].releases[0].calls[0].range.widen(stray)
     :unmentioned_widening => proposal.bridges[0].widened.truncate(1)
-    :unmade_widening => proposal.bridges[0].widened.push(Pin { service: db, release: 0 })
+    :unmade_widening => proposal.bridges[0].widened.push(bridges.Widening {
+      caller: Pin { service: db, release: 0 },
+      call: proposal.bridges[0].widened[0].call,
+    })
+    :misreported_widening => proposal.bridges[0].widened[0].call.range.widen(stray)
     :unmentioned_bridge => proposal.bridges.clear()
     :repeated_bridge => proposal.bridges.push(proposal.bridges[0])
     :bridge_numbered_as_current =>
@@ -62,6 +68,7 @@ fn introduce(fault: Fault, edit proposal: Proposal) {
     :bridge_numbered_as_target =>
       services[db].releases[1].version = services[db].releases[2].version
     :bridge_without_a_callee => services[db].releases[1].calls.retain(call => call.service != log)
+    :marked_bridge => services[db].releases[1].is_marked = true
   }
 }
 
@@ -73,4 +80,32 @@ test "a proposal may differ from the user's fleet only as its advice says" {
   var faulty = copy proposal
   introduce(each(Fault.all), edit faulty)
   expect not check(fleet, faulty)
+}
+
+// Each of db's releases rejects the copies of the others.
+fn with_two_bridges() -> (Fleet, Proposal) {
+  fleet = fleet_file.parse("""
+    service db from 1 to 3
+      release 1
+        calls db 1
+      release 2 required
+        calls db 2
+      release 3
+        calls db 3
+    """)
+  (fleet, bridges.propose(fleet, fleet.pins(0)[..2]))
+}
+
+test "a proposal keeps every mark, and has one bridge to a stretch, oldest first" {
+  (fleet, proposal) = with_two_bridges()
+  expect check(fleet, proposal)
+
+  var unmarked = copy proposal
+  unmarked.fleet.services[0].releases[2].is_marked = false
+  expect not check(fleet, unmarked)
+
+  var one_stretch = copy fleet
+  one_stretch.services[0].releases[1].is_marked = false
+  expect not check(one_stretch, unmarked)
+  expect not check(fleet, Proposal { ..proposal, bridges: proposal.bridges.reversed() })
 }

@@ -6,19 +6,31 @@ import ./search { Outcome }
 import ./stops
 import ./versions
 
+// A caller's range, once it admits a bridge and any earlier one that it was widened for.
+pub data Widening { caller: Pin, call: Call }
+
 pub data Bridge {
+  site: Pin,  // the release that it follows, by its position in the user's fleet
   pin: Pin,
-  callees: List<Pin>,  // the other releases that it calls while it's live
-  callers: List<Pin>,  // the other releases that call it while it's live
-  widened: List<Pin>,  // those of them whose ranges had to be changed to admit it
+  callees: List<Pin>,       // the other releases that it calls while it's live
+  callers: List<Pin>,       // the other releases that call it while it's live
+  widened: List<Widening>,  // those of them whose ranges had to be changed to admit it
 }
 
-// The fleet with the bridges added, and a safe order for it. All pins refer to this fleet.
+// The fleet with the bridges added, and a safe order for it. All pins but the sites refer to this
+// fleet.
 pub data Proposal { fleet: Fleet, bridges: List<Bridge>, order: List<Upgrade> }
 
-// Adds a bridge after each site. The services that have no site must have a safe order.
+// Adds a bridge after each site. A service's sites come oldest first, one to a stretch. There must
+// be a safe order if the bridges work with everything, and none if any of them is left out.
 pub fn propose(take fleet: Fleet, sites: [Pin]) -> Proposal {
-  pins = sites.map(site => insert_draft(edit fleet, site))
+  var pins = List<Pin>()
+  for site in sites {
+    pins.push(
+      insert_draft(edit fleet, site.shifted(pins.count(pin => pin.service == site.service)))
+    )
+  }
+
   order = least_demanding_order(Clashes(fleet), pins)
 
   // Bridges may call each other, so all get their numbers before any gets its ranges.
@@ -27,15 +39,23 @@ pub fn propose(take fleet: Fleet, sites: [Pin]) -> Proposal {
   }
 
   for pin in pins { set_calls(edit fleet, pin, live_with(fleet, order, pin)) }
-  bridges = pins.map(pin => admit(edit fleet, pin, live_with(fleet, order, pin)))
+  var bridges = List<Bridge>()
+  for at, pin in pins {
+    bridges.push(admit(edit fleet, sites[at], pin, live_with(fleet, order, pin)))
+  }
+
   Proposal { fleet, bridges, order }
 }
 
-// A bridge starts out as a copy of the release before it.
+// A bridge starts out as a copy of the release before it, without any mark.
 fn insert_draft(edit fleet: Fleet, site: Pin) -> Pin {
   base = fleet.release(site)
   version = versions.just_after(base.version, fleet.release(site.shifted(1)).version)
-  fleet.services[site.service].releases.insert(site.release + 1, Release { ..base, version })
+  fleet.services[site.service].releases.insert(site.release + 1, Release {
+    version,
+    calls: base.calls,
+  })
+
   site.shifted(1)
 }
 
@@ -46,7 +66,7 @@ data Demand { bridge: Pin, other: Pin }
 fn least_demanding_order(take clashes: Clashes, bridges: [Pin]) -> List<Upgrade> {
   demands = bridges
     .flat_map(bridge => clashes.all_with(bridge).map(other => Demand { bridge, other }))
-    .sorted_by(demand => -stretch(clashes, demand))
+    .sorted_by(demand => -difficulty(clashes, demand))
   for demand in demands { clashes.remove(demand.bridge, demand.other) }
 
   var known = List<DeadEnd>()
@@ -84,7 +104,7 @@ fn order_for_all(clashes: Clashes, suspects: [Int], edit known: List<DeadEnd>) -
 
 // How hard a demand is: the distance from the bridge to the nearest release that meets it. One that
 // no release meets is the hardest.
-fn stretch(clashes: Clashes, demand: Demand) -> Int {
+fn difficulty(clashes: Clashes, demand: Demand) -> Int {
   Pin { service, release: bridge } = demand.bridge
   var nearest = Int.max_value()
   for release in 0..=clashes.target(service) {
@@ -137,17 +157,17 @@ fn set_calls(edit fleet: Fleet, bridge: Pin, live: [Pin]) {
 }
 
 // Makes the ranges of the bridge's callers admit it.
-fn admit(edit fleet: Fleet, pin: Pin, live: [Pin]) -> Bridge {
+fn admit(edit fleet: Fleet, site: Pin, pin: Pin, live: [Pin]) -> Bridge {
   version = fleet.release(pin).version
   others = live.filter(other => other != pin).sorted_by(other => other.service)
   callees = others.filter(other => fleet.release(pin).call_to(other.service) is not none)
-  var bridge = Bridge { pin, callees, callers: [], widened: [] }
+  var bridge = Bridge { site, pin, callees, callers: [], widened: [] }
   for caller in others {
     edit call = fleet.release(caller).call_to(pin.service) else continue
     bridge.callers.push(caller)
     if not call.range.admits(version) {
       call.range.widen(version)
-      bridge.widened.push(caller)
+      bridge.widened.push(Widening { caller, call })
     }
   }
 

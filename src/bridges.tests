@@ -46,3 +46,19 @@ test "a bridge takes a number that its callers already admit" {
   [bridge] = proposal.bridges else panic("expected one bridge")
   expect proposal.fleet.release(bridge.pin).version.text == "2.0" and bridge.widened.is_empty()
 }
+
+test "a range that's widened for two bridges gains one at a time" {
+  fleet = fleet_file.parse("""
+    service db from 1 to 3
+      release 1
+        calls db 1
+      release 2 required
+        calls db 2
+      release 3
+        calls db 3
+    """)
+  proposal = propose(fleet, fleet.pins(0)[..2])
+  expect safety.check_order(proposal.fleet, proposal.order) and proposal.order.size == 4
+  expect proposal.bridges.flat_map(bridge => bridge.widened.map(one => copy one.call.range.text))
+    == ["1 || 1.0.1", "2 || 1.0.1", "2 || 1.0.1 || 2.0.1", "3 || 2.0.1"]
+}

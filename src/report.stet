@@ -1,6 +1,6 @@
 // Puts a verdict into words.
 import unicode
-import ./bridges { Bridge, Proposal }
+import ./bridges { Bridge, Proposal, Widening }
 import ./deadlocks { Deadlock, Wait }
 import ./fleets { BadCall, Call, Fleet, Pin, Upgrade }
 import ./obstacles { Obstacle }
@@ -122,8 +122,8 @@ fn bridge_advice(fleet: Fleet, bridge: Bridge) -> Text {
     }
   }
 
-  for caller in bridge.widened {
-    call = fleet.release(caller).call_to(pin.service) else panic("a caller has a call")
+  for widening in bridge.widened {
+    Widening { caller, call } = widening
     text.add("  Widen the range of {label(fleet, caller)} to admit it:\n{call_line(fleet, call)}")
   }
 
