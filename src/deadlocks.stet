@@ -34,6 +34,11 @@ pub fn Deadlock.wait_for_finished(self, fleet: Fleet) -> Wait {
 
 // Returns none if these services have a safe order. Their targets have to work together.
 pub fn find(clashes: Clashes, services: [Int], edit known: List<DeadEnd>) -> Deadlock? {
+  among(clashes, try stuck_group(clashes, services, edit known))
+}
+
+// The members of the deadlock that `find` would return.
+pub fn stuck_group(clashes: Clashes, services: [Int], edit known: List<DeadEnd>) -> List<Int>? {
   :impossible(end) = search.find_order(clashes, services, edit known) else return none
   var members = end.services()
   for suspect in reverse end.services() {
@@ -44,16 +49,22 @@ pub fn find(clashes: Clashes, services: [Int], edit known: List<DeadEnd>) -> Dea
     }
   }
 
+  members
+}
+
+// The deadlock of a stuck group.
+pub fn among(clashes: Clashes, members: [Int]) -> Deadlock {
   state = search.standstill(clashes, members)
   waits = state.flat_map(pin => waits_of(clashes, state, pin))
   Deadlock { state, waits, cycle: cycle_in(state, waits) }
 }
 
-fn waits_of(clashes: Clashes, state: [Pin], pin: Pin) -> List<Wait> {
+// Why the service can't go on from `pin`. Each wait is for the first of `blockers` that clashes.
+pub fn waits_of(clashes: Clashes, blockers: [Pin], pin: Pin) -> List<Wait> {
   var waits = List<Wait>()
   for release in pin.release + 1..=clashes.reach(pin.service, pin.release) {
     blocked = Pin { service: pin.service, release }
-    blocker = state.first_where(live => clashes.has(blocked, live))
+    blocker = blockers.first_where(other => clashes.has(blocked, other))
       else panic("at a standstill, every upgrade is blocked")
     waits.push(Wait { blocked, blocker })
   }

@@ -80,6 +80,27 @@ pub fn World.only(self, members: [Int]) -> World {
   World { services, marked: @marked }
 }
 
+// The same world with a release after each of these, which works with everything and has no mark.
+pub fn World.with_bridges(self, sites: [Move]) -> World {
+  var world = copy self
+  for (service, site) in sites.sorted().reversed() {
+    world.services[service].insert(site + 1, Map())
+    world.marked = Set.of(world.marked.map(((owner, release)) => {
+      (owner, if owner == service and release > site { release + 1 } else { release })
+    }))
+
+    for edit releases in world.services {
+      for edit calls in releases {
+        edit accepted = calls.get(service) else continue
+        accepted =
+          accepted.map(release => if release > site { release + 1 } else { release }) + [site + 1]
+      }
+    }
+  }
+
+  world
+}
+
 pub fn World.all_work_together(self, live: [Move]) -> Bool {
   live.all(((caller, calling)) => live.all(((callee, called)) => {
     accepted = @services[caller][calling].get(callee) else return true

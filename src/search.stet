@@ -35,9 +35,32 @@ pub fn find_order(clashes: Clashes, members: [Int], edit known: List<DeadEnd>) -
   }
 }
 
-// Where the members end up if they upgrade until none can.
-pub fn standstill(clashes: Clashes, members: [Int]) -> List<Pin> {
-  var search = Search(clashes, members, [])
+// The dead ends in which one member has yet to run a required release, and another has gone past
+// all that it works with.
+pub fn left_behind(clashes: Clashes, members: [Int]) -> List<DeadEnd> {
+  present = Set.of(members)
+  var ends = List<DeadEnd>()
+  for service in members {
+    for release in clashes.required[service] {
+      waiting = Span { service, low: 0, high: release - 1 }
+      for other, releases in clashes.row(Pin { service, release }) {
+        if other == service or not present.has(other) { continue }
+        high = clashes.target(other)
+        var low = high + 1
+        while low > 0 and releases.has(low - 1) { low -= 1 }
+        if low <= high {
+          ends.push(DeadEnd { spans: [waiting, Span { service: other, low, high }] })
+        }
+      }
+    }
+  }
+
+  ends
+}
+
+// Where the members end up if they upgrade until none can, without entering these dead ends.
+pub fn standstill(clashes: Clashes, members: [Int], avoided: [DeadEnd] = []) -> List<Pin> {
+  var search = Search(clashes, members, avoided)
   search.advance(members)
   members.map(service => search.running(service))
 }

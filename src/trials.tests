@@ -1,0 +1,34 @@
+import random
+import ./fleet_file
+import ./model
+import ./obstacles
+
+test "a trial is stuck just when the model is, as bridges come and go" {
+  set_time_limit(120s)
+  var stuck_count = 0, freed_count = 0
+  for seed in 0..1000 {
+    world = model.random_world(seed, max_services: 4, marks: 0.5)
+    fleet = fleet_file.parse(world.file())
+    if not obstacles.find(fleet).is_empty() or world.has_safe_order() { continue }
+
+    table = Clashes(fleet)
+    gaps = table.services().flat_map(service => table.gaps(service))
+    var rng = random.new(seed), trial = Trial(fleet, table, []), sites = List<Pin>()
+    for _ in 0..8 {
+      site = gaps[rng.below(gaps.size)]
+      if sites.find_where(other => table.share_stretch(site, other)) is some(at) {
+        trial.remove_bridge(sites.remove(at))
+      } else {
+        trial.add_bridge(site)
+        sites.push(site)
+      }
+
+      is_stuck =
+        not world.with_bridges(sites.map(pin => (pin.service, pin.release))).has_safe_order()
+      expect (trial.stuck_among(table.services()) is not none) == is_stuck
+      if is_stuck { stuck_count += 1 } else { freed_count += 1 }
+    }
+  }
+
+  expect stuck_count > 300 and freed_count > 300
+}
