@@ -1,45 +1,125 @@
-// Chooses which services get a bridge release.
+// Chooses where the bridge releases go.
 //
-// A bridge that worked with everything would take its service out of the problem: the service could
-// move to it first and leave it last. So enough services have been chosen once the rest have a safe
-// order by themselves.
+// It adds bridges that work with everything to one stuck group after another, until the fleet has a
+// safe order. It then takes away those that the order can do without.
 import ./clashes { Clashes }
 import ./dead_ends { DeadEnd }
 import ./deadlocks { Deadlock }
-import ./fleets { Fleet, Pin }
-import ./search
+import ./fleets { BadCall, Fleet, Pin }
+import ./trials { Trial }
+import ./versions
 
 pub data Choice {
   deadlocks: List<Deadlock>,
-  sites: List<Pin>,  // the release that each bridge follows, with at most one for a service
+  // the release that each bridge follows, with at most one for a stretch, and a service's oldest
+  // first
+  sites: List<Pin>,
 }
 
+// Both ends of the rollout have to be supported, and each required release has to be able to run.
 pub fn choose(fleet: Fleet, clashes: Clashes, take known: List<DeadEnd>) -> Choice {
-  var rest = clashes.services(), found = List<Deadlock>(), candidates = List<Pin>()
-  while deadlocks.find(clashes, rest, edit known) is some(deadlock) {
-    // A bridge can bring wider ranges of its own, but a caller's range would have to be changed.
-    site = deadlock.cycle.max_by(pin => {
-      is_rejected = deadlock.waits.any(wait => wait.cause(fleet).callee.service == pin.service)
-      (not is_rejected, stuck_pairs(clashes, rest, pin.service).size)
-    }) else panic("a cycle has a service")
+  var trial = Trial(fleet, clashes, known), found = List<Deadlock>(), candidates = List<Pin>()
+  while trial.stuck_group() is some(group) {
+    rest = copy trial.members
+    var added = List<Pin>()
+    if group.all(service => clashes.required[service].is_empty()) {
+      deadlock = deadlocks.among(clashes, group)
+      added.push(site_in_cycle(fleet, clashes, rest, deadlock))
+      trial.add_bridge(added[0])
+      found.push_unique(deadlock)
+    } else {
+      // Without the bridges that it has so far, fewer of its members may be stuck.
+      var listed_ends = List<DeadEnd>()
+      found.push_unique(deadlocks.find(clashes, group, edit listed_ends) else panic("it's stuck"))
+      added = mend(fleet, clashes, edit trial, group)
+    }
 
-    found.push(deadlock)
-    for pair in stuck_pairs(clashes, rest, site.service) { found.push_unique(pair) }
-    candidates.push(site)
-    rest.retain(service => service != site.service)
+    for service in Set.of(added.map(site => site.service)) {
+      for pair in stuck_pairs(clashes, rest, service) { found.push_unique(pair) }
+    }
+
+    candidates.append(added)
   }
 
   // A later choice may have broken an earlier deadlock too.
   var sites = List<Pin>()
   for site in candidates {
-    if search.find_order(clashes, (copy rest) + [site.service], edit known) is :found(_) {
-      rest.push(site.service)
-    } else {
+    trial.remove_bridge(site)
+    if trial.stuck_among(trial.members) is not none {
+      trial.add_bridge(site)
       sites.push(site)
     }
   }
 
-  Choice { deadlocks: found, sites }
+  by_service = sites.group_by(site => site.service).values()
+  Choice {
+    deadlocks: found,
+    sites: by_service.flat_map(own => own.sorted_by(site => site.release)),
+  }
+}
+
+// If no member has a required release, one bridge anywhere in the cycle frees the group.
+fn site_in_cycle(fleet: Fleet, clashes: Clashes, rest: [Int], deadlock: Deadlock) -> Pin {
+  // A bridge can bring wider ranges of its own, but a caller's range would have to be changed.
+  deadlock.cycle.max_by(pin => {
+    is_rejected = deadlock.waits.any(wait => wait.cause(fleet).callee.service == pin.service)
+    (not is_rejected, stuck_pairs(clashes, rest, pin.service).size)
+  }) else panic("a cycle has a service")
+}
+
+// Frees a group that has required releases, and returns the sites of the bridges that it adds. It
+// may take several, and a bridge may not help, so it adds the best until they're enough.
+fn mend(fleet: Fleet, clashes: Clashes, edit trial: Trial, group: [Int]) -> List<Pin> {
+  pairs = Map.of(group, service => (service, stuck_pairs(clashes, trial.members, service).size))
+  var tried = List<Pin>()
+  while trial.stuck_among(group) is some(stuck) {
+    gaps = stuck.flat_map(service => clashes.gaps(service)).filter(gap => not trial.has_bridge(gap))
+    site = best_site(fleet, trial, stuck, pairs, gaps)
+    trial.add_bridge(site)
+    tried.push(site)
+  }
+
+  // The last to be tried are the least welcome. One that has to stay is placed again, now that the
+  // others let the group get as far as the point where it's needed.
+  var kept = List<Pin>()
+  for site in reverse tried {
+    trial.remove_bridge(site)
+    stuck = trial.stuck_among(group) else continue
+    gaps = clashes.gaps(site.service).filter(gap => clashes.share_stretch(gap, site))
+    placed = best_site(fleet, trial, stuck, pairs, gaps)
+    trial.add_bridge(placed)
+    kept.push(placed)
+  }
+
+  kept
+}
+
+// Callers come first, and then the gap nearest to where a service stops, unless a required release
+// asks for a version that's missing from another.
+fn best_site(fleet: Fleet, trial: Trial, stuck: [Int], pairs: Map<Int, Int>, gaps: [Pin]) -> Pin {
+  (state, waits) = trial.careful_stop(stuck)
+  stops = Map.of(state, pin => (pin.service, pin.release))
+  causes = waits.map(wait => wait.cause(fleet)).group_by(cause => cause.callee.service)
+  callers = Set.of(stuck.filter(service => {
+    fleet.services[service].callees().any(callee => callee != service and stops.has(callee))
+  }))
+
+  gaps.max_by(gap => {
+    rejections = causes.get(gap.service) else []
+    is_asked_for = rejections.any(cause => asks_for_gap(fleet, cause, gap))
+    distance = (gap.release - stops[gap.service]).abs()
+    (callers.has(gap.service), rejections.is_empty(), is_asked_for, -distance, pairs[gap.service])
+  }) else panic("a group with a bridge in every stretch isn't stuck")
+}
+
+// The caller is required, and it admits a version in the gap but neither release beside it.
+fn asks_for_gap(fleet: Fleet, cause: BadCall, gap: Pin) -> Bool {
+  if not fleet.is_required(cause.caller) { return false }
+  call = fleet.release(cause.caller).call_to(gap.service) else panic("a cause is a call")
+  (low, high) = (fleet.release(gap).version, fleet.release(gap.shifted(1)).version)
+  not call.range.admits(low)
+    and not call.range.admits(high)
+    and call.range.admits(versions.best_between(low, high, [call.range]))
 }
 
 // The deadlocks between this service and just one of the others.

@@ -33,9 +33,14 @@ pub fn expect_true(file: Str, report: Str) -> ignorable Answer {
   expect bridges.is_empty() == listing.world().has_safe_order()
   if bridges.is_empty() { return :safe }
 
-  in_cycles = paragraphs(report, "Cycle: ").flat_map(text => expect_stuck(listing, text.lines()))
+  groups = paragraphs(report, "Cycle: ") + paragraphs(report, "Blocked: ")
+  expect not groups.is_empty()
+  expect Set.of(groups.map(text => stopped_at(text).map(label => copy label.service).sorted())).size
+    == groups.size
+  in_cycles = groups.flat_map(text => expect_stuck(listing, text))
+  has_required = listing.services.any(entry => not entry.required().is_empty())
   for bridge in bridges {
-    expect in_cycles.has(bridge.service)
+    expect has_required or in_cycles.has(bridge.service)
     var without = copy amended
     without.entry(bridge.service).releases.retain(release => release.version != bridge.version)
     expect not without.world().has_safe_order()
@@ -83,7 +88,12 @@ pub fn expect_order_works(listing: Listing, report: Str) -> ignorable (Listing, 
   advice = paragraphs(report, "Bridge release needed: ")
   bridges = advice.map(text => follow(edit amended, text.lines()))
   expect not bridges.is_empty()
-  expect Set.of(bridges.map(bridge => copy bridge.service)).size == bridges.size
+  for at, bridge in bridges {
+    earlier = bridges[..at].last_where(other => other.service == bridge.service) else continue
+    expect listing.entry(bridge.service).required().any(label => {
+      numbers(earlier.version) < numbers(label.version) < numbers(bridge.version)
+    })
+  }
 
   [order] = paragraphs(report, "Once ") else panic("expected one order")
   periods = replay(amended, order.lines()[1..], bridges)
@@ -208,36 +218,56 @@ fn expect_best_number(unedited: Listing, bridge: Label, listed: [Label]) {
   }
 }
 
-// Expects rule 4 of NOTES.md to hold of one printed cycle, and returns the services in it.
-fn expect_stuck(listing: Listing, lines: [Str]) -> List<Text> {
-  world = listing.world()
-  state = labels_after(lines[1], "Upgrades come to a stop at ")
+fn stopped_at(group: Str) -> List<Label> { labels_after(group, "Upgrades come to a stop at ") }
+
+// Expects rules 4 and 10 of NOTES.md to hold of one printed group, and returns the services in its
+// cycle, if it has one.
+fn expect_stuck(listing: Listing, group: Str) -> List<Text> {
+  (world, lines, state) = (listing.world(), group.lines(), stopped_at(group))
   members = state.map(label => listing.position(label.service))
   expect listing.complaints(state) == [] and not world.only(members).has_safe_order()
   for member in members {
     expect world.only(members.filter(other => other != member)).has_safe_order()
   }
 
-  // Every later release of every member is given a reason, and a true one.
+  // Every member's later releases are given a true reason, up to the next that's required.
+  required = listing.services.flat_map(entry => entry.required())
   later = state.flat_map(label => {
-    listing.entry(label.service)
+    ahead = listing.entry(label.service)
       .rollout()
       .filter(release => numbers(release.version) > numbers(label.version))
       .map(release => Label { ..label, version: release.version })
+    last = ahead.find_where(release => required.has(release)) else return ahead
+    copy ahead[..last + 1]
   })
 
   expect lines.size == 2 + later.size
-  var waits = Set<(Text, Text)>()
+  var waits = Set<(Text, Text)>(), required_waits = Set<(Text, Text)>()
   for at, blocked in later {
     (upgrade, some(reason)) = lines[2 + at].cut_text(", because ") else panic("expected a reason")
     expect upgrade.trim() == "{blocked.service} can't go to {blocked.version}"
     expect listing.complaints((copy state) + [blocked]).has(reason)
     [caller, _, "needs", callee, ..] = reason.words().list() else panic("expected a call")
-    waits.add((blocked.service, if caller == blocked.service { callee } else { caller }))
+    wait = (copy blocked.service, copy (if caller == blocked.service { callee } else { caller }))
+    waits.add(wait)
+    if required.has(blocked) { required_waits.add(wait) }
+  }
+
+  if lines[0].replace(",", "").words().list() is ["Blocked:", waiting, _, _, finished, ..] {
+    expect lines[0] == "Blocked: {waiting} waits for {finished}, which is at its target"
+    expect required_waits.has((waiting, finished)) and not has_cycle(waits)
+    expect state.has(listing.targets()[listing.position(finished)])
+    return []
   }
 
   cycle = lines[0].trim_prefix("Cycle: ").cut_text(" (").0.split_text(" -> ").map(name => copy name)
   expect cycle.size > 1 and cycle.first() == cycle.last()
   for at in 1..cycle.size { expect waits.has((cycle[at - 1], cycle[at])) }
   cycle
+}
+
+// Drops each wait for a service that waits for nothing, for as long as there is one.
+fn has_cycle(waits: Set<(Text, Text)>) -> Bool {
+  rest = waits.filter(wait => waits.any(next => next.0 == wait.1))
+  if rest.size == waits.size { not rest.is_empty() } else { has_cycle(rest) }
 }

@@ -3,7 +3,6 @@ import ./fleet_file
 import ./listings { Label, Listing }
 import ./model
 import ./read_back { Answer }
-import ./safety
 
 fn report_for(file: Str) -> Text {
   fleet = fleet_file.parse(file)
@@ -27,24 +26,17 @@ test "the report on a drawn file with marks is true, as it's printed" {
   var counts = Map<Answer, Int>()
   for seed in 0..3000 {
     file = drawn_files.random_file(seed, marks: 0.5)
-    if is_stuck(file) { continue }  // These get no advice yet.
     counts.increment(read_back.expect_true(file, report_for(file)))
   }
 
-  for answer in Answer.all.filter(answer => answer != :stuck) { expect counts[answer] > 100 }
-}
-
-fn is_stuck(file: Str) -> Bool {
-  fleet = fleet_file.parse(file)
-  safety.bad_calls_at_ends(fleet) is ([], [])
-    and obstacles.find(fleet).is_empty()
-    and not listings.read(file).world().has_safe_order()
+  for answer in Answer.all { expect counts[answer] > 100 }
 }
 
 test "the report on a model's file is true, as it's printed" {
   set_time_limit(120s)
+  marks = each(0.0, 0.5)
   for seed in 0..1000 {
-    file = model.random_world(seed).file()
+    file = model.random_world(seed, marks: marks).file()
     read_back.expect_true(file, report_for(file))
   }
 }

@@ -16,6 +16,7 @@ import ./search
 pub type Trial {
   clashes: Clashes,
   slots: List<List<Int>>,  // for each service, their positions
+  filled: Set<Pin> = Set(),
   known: List<DeadEnd>,
   pub readonly members: List<Int>,  // the services that are still in the search
 }
@@ -63,12 +64,18 @@ fn Trial.as_listed(self, pin: Pin) -> Pin {
   pin.shifted(-@slots[pin.service].count(slot => slot <= pin.release))
 }
 
+// Whether the stretch that this site is in has a bridge.
+pub fn Trial.has_bridge(self, site: Pin) -> Bool {
+  if @slot(site) is some(slot) { @filled.has(slot) } else { not @members.has(site.service) }
+}
+
 pub fn Trial.add_bridge(edit self, site: Pin) {
   slot = @slot(site) else {
     @members.retain(service => service != site.service)
     return
   }
 
+  @filled.add(slot)
   for other in @clashes.all_with(slot) { @clashes.remove(slot, other) }
 
   // A dead end that relies on another has all of its services, so the rest still hold.
@@ -81,6 +88,7 @@ pub fn Trial.remove_bridge(edit self, site: Pin) {
     return
   }
 
+  _ = @filled.swap_remove(slot)
   for other in @clashes.all_with(slot.shifted(-1)) { @clashes.add(slot, other) }
 }
 
