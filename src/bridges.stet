@@ -99,6 +99,21 @@ fn least_demanding_order(take clashes: Clashes, bridges: [Pin]) -> List<Upgrade>
 fn order_for_all(clashes: Clashes, suspects: [Int], edit known: List<DeadEnd>) -> Outcome {
   outcome = search.find_order(clashes, suspects, edit known)
   if outcome is :impossible(_) { return outcome }
+
+  // Or it may take a neighbor's required release to hold them back. A service that most of the fleet
+  // depends on would bring in too many for that to be quick.
+  var nearby = Set.of(suspects)
+  for service in suspects {
+    neighbors = clashes.neighbors[service]
+    if 2 * neighbors.size > clashes.neighbors.size { continue }
+    nearby.extend(neighbors.keys().filter(other => not clashes.required[other].is_empty()))
+  }
+
+  if nearby.size > suspects.size {
+    wider = search.find_order(clashes, nearby.keys(), edit known)
+    if wider is :impossible(_) { return wider }
+  }
+
   search.find_order(clashes, clashes.services(), edit known)
 }
 
