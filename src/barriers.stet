@@ -41,7 +41,9 @@ fn Barriers.index(edit self, end: DeadEnd, position: Int) {
   }
 }
 
-pub type Barrier = clash(service: Int) | dead_end(position: Int)
+pub type Barrier =
+  | clash(service: Int)
+  | dead_ends(positions: List<Int>)  // Where it enters none, it clashes with one of their services.
 
 // Finds something that bars the upgrade to `pin` from every state of the region.
 pub fn Barriers.find(self, region: Region, pin: Pin) -> Barrier? {
@@ -52,16 +54,55 @@ pub fn Barriers.find(self, region: Region, pin: Pin) -> Barrier? {
     }
   }
 
+  var partial = List<Entrance>()
   for position in try @ends_by_pin.get(pin) {
-    would_enter = @ends[position].spans.all(outer => {
-      inner = region.span(outer.service)
-      outer.service == pin.service or (outer.low <= inner.low and inner.high <= outer.high)
-    })
+    spans = @ends[position].spans
+    first =
+      spans.find_where(outer => region.may_miss(outer, pin)) else return :dead_ends([position])
+    if @clashes.required[spans[first].service].is_empty() { continue }
+    if not spans[first + 1..].any(outer => region.may_miss(outer, pin)) {
+      partial.push(Entrance { position, span: spans[first] })
+    }
+  }
 
-    if would_enter { return :dead_end(position) }
+  for entrance in partial {
+    if @cover(region.span(entrance.span.service), pin, partial) is some(positions) {
+      return :dead_ends(positions)
+    }
   }
 
   none
+}
+
+// Whether some state of the region is outside this span of a dead end, after the upgrade to `pin`.
+fn Region.may_miss(self, outer: Span, pin: Pin) -> Bool {
+  inner = @span(outer.service)
+  outer.service != pin.service and (inner.low < outer.low or outer.high < inner.high)
+}
+
+// An upgrade leads into the dead end at `position` from the part of a region that's within `span`.
+type Entrance { position: Int, span: Span }
+
+// A service often bars an upgrade for one reason before its required release, and for another after
+// it. If those cases were separate dead ends, the search would go through every combination of
+// them. This returns the dead ends that bar the upgrade from those releases of `span` that don't
+// clash.
+fn Barriers.cover(self, span: Span, pin: Pin, entrances: [Entrance]) -> List<Int>? {
+  var positions = List<Int>(), release = span.low
+  while release <= span.high {
+    if @clashes.has(pin, Pin { service: span.service, release }) {
+      release += 1
+    } else {
+      entrance = try entrances.first_where(other => {
+        other.span.service == span.service and other.span.low <= release <= other.span.high
+      })
+
+      positions.push(entrance.position)
+      release = entrance.span.high + 1
+    }
+  }
+
+  positions
 }
 
 // The newest release beyond the service's span that's within reach, and isn't barred.

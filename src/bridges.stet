@@ -100,8 +100,8 @@ fn order_for_all(clashes: Clashes, suspects: [Int], edit known: List<DeadEnd>) -
   outcome = search.find_order(clashes, suspects, edit known)
   if outcome is :impossible(_) { return outcome }
 
-  // Or it may take a neighbor's required release to hold them back. A service that most of the fleet
-  // depends on would bring in too many for that to be quick.
+  // Or it may take a neighbor's required release to hold them back. A service that most of the
+  // fleet depends on would bring in too many for that to be quick.
   var nearby = Set.of(suspects)
   for service in suspects {
     neighbors = clashes.neighbors[service]

@@ -14,12 +14,16 @@ pub data DeadEnd { spans: List<Span> }
 
 pub fn DeadEnd.services(self) -> List<Int> { @spans.map(span => span.service).sorted() }
 
+spec fn clashes_with(fleet: Fleet, service: Int, to: Int, neighbor: Int, release: Int) -> Bool {
+  not may_call(fleet, service, to, neighbor, release)
+    or not may_call(fleet, neighbor, release, service, to)
+    or not may_call(fleet, service, to, service, to)
+    or not may_call(fleet, neighbor, release, neighbor, release)
+}
+
 spec fn clashes_with_span(fleet: Fleet, service: Int, to: Int, span: Span) -> Bool {
   every release in span.low..span.high + 1 {
-    not may_call(fleet, service, to, span.service, release)
-      or not may_call(fleet, span.service, release, service, to)
-      or not may_call(fleet, service, to, service, to)
-      or not may_call(fleet, span.service, release, span.service, release)
+    clashes_with(fleet, service, to, span.service, release)
   }
 }
 
@@ -31,10 +35,38 @@ spec fn lands_within(end: DeadEnd, service: Int, to: Int, outer: Span) -> Bool {
   }
 }
 
+// The upgrade is barred from the part of the dead end in which another service runs this release.
+spec fn is_barred_beside(
+  fleet: Fleet,
+  ends: [DeadEnd],
+  end: DeadEnd,
+  service: Int,
+  to: Int,
+  neighbor: Int,
+  release: Int,
+) -> Bool {
+  neighbor != service
+    and (clashes_with(fleet, service, to, neighbor, release) or any other in ends {
+      every outer in other.spans {
+        if outer.service == neighbor {
+          outer.low <= release <= outer.high
+        } else {
+          lands_within(end, service, to, outer)
+        }
+      }
+    })
+}
+
 spec fn is_barred(fleet: Fleet, ends: [DeadEnd], end: DeadEnd, service: Int, to: Int) -> Bool {
-  (any span in end.spans { clashes_with_span(fleet, service, to, span) }) or any other in ends {
-    every outer in other.spans { lands_within(end, service, to, outer) }
-  }
+  (any span in end.spans { clashes_with_span(fleet, service, to, span) })
+    or (any other in ends {
+      every outer in other.spans { lands_within(end, service, to, outer) }
+    })
+    or any span in end.spans {
+      every release in span.low..span.high + 1 {
+        is_barred_beside(fleet, ends, end, service, to, span.service, release)
+      }
+    }
 }
 
 spec fn skips_required(fleet: Fleet, span: Span, to: Int) -> Bool {
@@ -79,6 +111,27 @@ fn check_barred(fleet: Fleet, ends: [DeadEnd], end: DeadEnd, pin: Pin) -> Bool {
 
   end.spans.any(span => check_clash(fleet, pin, span))
     or ends.any(other => other.spans.all(outer => check_landing(end, pin, outer)))
+    or end.spans.any(span => check_each_release(fleet, ends, end, pin, span))
+}
+
+fn check_each_release(fleet: Fleet, ends: [DeadEnd], end: DeadEnd, pin: Pin, span: Span) -> Bool {
+  claim if result {
+    every release in span.low..span.high + 1 {
+      is_barred_beside(fleet, ends, end, pin.service, pin.release, span.service, release)
+    }
+  }
+
+  span.service != pin.service and every release in span.low..span.high + 1 {
+    check_clash(fleet, pin, Span { ..span, low: release, high: release }) or ends.any(other => {
+      other.spans.all(outer => {
+        if outer.service == span.service {
+          outer.low <= release <= outer.high
+        } else {
+          check_landing(end, pin, outer)
+        }
+      })
+    })
+  }
 }
 
 fn check_exits(fleet: Fleet, ends: [DeadEnd], end: DeadEnd, span: Span) -> Bool {

@@ -53,3 +53,25 @@ test "a release that's beyond a required one is no way out of a dead end" {
     """)
   expect check_impossible(fleet, [end_of([(0, 0, 0), (1, 0, 0)])]) == (mark == "required")
 }
+
+// From web 1, api's upgrade leaves web 2 behind. From web 2, it clashes.
+test "an upgrade may be barred for a different reason from each release of a neighbor" {
+  range = each("1", "*")
+  fleet = fleet_file.parse("""
+    service web from 1 to 4
+      release 1
+        calls api *
+      release 2 required
+        calls api 1
+      release 3
+        calls api {range}
+      release 4
+        calls api 2
+    service api from 1 to 2
+      release 1
+      release 2
+    """)
+  (left_behind, whole) = (end_of([(0, 0, 0), (1, 1, 1)]), end_of([(0, 0, 2), (1, 0, 0)]))
+  expect check_impossible(fleet, [left_behind, whole]) == (range == "1")
+  expect not check_impossible(fleet, [whole])
+}

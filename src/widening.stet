@@ -86,8 +86,9 @@ fn Trap.dead_end(self, members: [Int]) -> DeadEnd {
       involved.add(service)
       match @barriers.find(@region, Pin { service, release }) else panic("nothing leaves a trap") {
         :clash(other) => { involved.add(other) }
-        :dead_end(position) =>
+        :dead_ends(positions) => for position in positions {
           involved.extend(@barriers.ends[position].spans.map(span => span.service))
+        }
       }
     }
   }
