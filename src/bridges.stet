@@ -87,12 +87,21 @@ fn least_demanding_order(take clashes: Clashes, bridges: [Pin]) -> List<Upgrade>
       :impossible(end) => {
         suspects = end.services()
         clashes.remove(demand.bridge, demand.other)
-        known.truncate(known_before)  // The new dead ends may have relied on that clash.
+        learned = known.split_off(known_before)
+        known.append(learned.filter(other => is_worth_keeping(clashes, other, demand)))
       }
     }
   }
 
   stops.without_needless(clashes, order)
+}
+
+// A dead end may have relied on the demand's clash if it has both of its services. Of the others,
+// those with required releases are the ones that each search would have to learn again.
+fn is_worth_keeping(clashes: Clashes, end: DeadEnd, demand: Demand) -> Bool {
+  services = end.services()
+  not (services.has(demand.bridge.service) and services.has(demand.other.service))
+    and services.any(service => not clashes.required[service].is_empty())
 }
 
 // If the suspects are stuck by themselves, that's far quicker to learn without the other services.
