@@ -175,7 +175,17 @@ fn check_call(proposal: Proposal, caller: Pin, was: Call, now: Call) -> Bool {
   }
 
   var advised = copy was
-  for bridge in proposal.bridges {
+  for done, bridge in proposal.bridges {
+    invariant advised.service == was.service
+    invariant every version: Version {
+      advised.range.admits(version)
+        == (was.range.admits(version) or any earlier in proposal.bridges[..done] {
+          earlier.pin.service == was.service
+            and is_numbered(proposal.fleet, earlier.pin, version)
+            and any widening in earlier.widened { widening.caller == caller }
+        })
+    }
+
     if bridge.pin.service != was.service { continue }
     widening = bridge.widened.first_where(other => other.caller == caller) else continue
     advised.range.widen(proposal.fleet.release(bridge.pin).version)

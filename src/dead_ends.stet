@@ -197,6 +197,64 @@ proof fn never_leaves(fleet: Fleet, ends: [DeadEnd], end: DeadEnd, order: [Upgra
     is_live(order, done, span.service, running(order, done, span.service))
       and not clashes_with_span(fleet, upgrade.service, upgrade.to, span)
   }
+
+  prove every span in end.spans {
+    if is_barred_beside(
+      fleet,
+      ends,
+      end,
+      upgrade.service,
+      upgrade.to,
+      span.service,
+      running(order, done, span.service),
+    ) {
+      any other in ends { is_inside(other, order, done + 1) }
+    }
+  } by {
+    if is_barred_beside(
+      fleet,
+      ends,
+      end,
+      upgrade.service,
+      upgrade.to,
+      span.service,
+      running(order, done, span.service),
+    ) {
+      enters_beside(fleet, ends, end, order, done, span.service)
+    }
+  }
+}
+
+proof fn enters_beside(
+  fleet: Fleet,
+  ends: [DeadEnd],
+  end: DeadEnd,
+  order: [Upgrade],
+  done: Int,
+  neighbor: Int,
+) {
+  require safety.is_supported_at(fleet, order, done), safety.moves_forward_at(fleet, order, done)
+  require is_inside(end, order, done), 0 <= neighbor < fleet.services.size
+  require is_barred_beside(
+    fleet,
+    ends,
+    end,
+    order[done].service,
+    order[done].to,
+    neighbor,
+    running(order, done, neighbor),
+  )
+  claim any other in ends { is_inside(other, order, done + 1) }
+
+  prove is_live(order, done, neighbor, running(order, done, neighbor))
+  prove is_live(order, done, order[done].service, order[done].to)
+  prove not clashes_with(
+    fleet,
+    order[done].service,
+    order[done].to,
+    neighbor,
+    running(order, done, neighbor),
+  )
 }
 
 // It finishes outside them all, so it was never in one.
