@@ -1,5 +1,6 @@
 import ./fleet_file
 import ./model
+import ./obstacles
 
 test "the chosen services are enough, and none could be left out" {
   for seed in 0..2000 {
@@ -37,4 +38,63 @@ test "callers are preferred, and then the service that's in the most deadlocks" 
   spokes = lockstep("a", ["hub"]) + lockstep("b", ["hub"])
   expect summary(lockstep("hub", []) + spokes) == (2, ["a", "b"])
   expect summary(spokes + lockstep("hub", ["a", "b"])) == (2, ["hub"])
+}
+
+test "the service that's called only gets a bridge if its caller's wouldn't be enough" {
+  var counts = Map<Int, Int>()
+  for seed in 0..4000 {
+    var world = model.random_world(seed, max_services: 2, max_releases: 7, marks: 0.4)
+    if world.services.size < 2 { continue }
+    (caller, called) = (seed % 2, 1 - seed % 2)
+    for edit calls in world.services[called] { calls.clear() }
+    for edit calls in world.services[caller] { calls.retain((callee, _) => callee == called) }
+    fleet = fleet_file.parse(world.file())
+    if not obstacles.find(fleet).is_empty() or world.has_safe_order() { continue }
+
+    everywhere = List.filled_by(world.services[caller].size - 1, release => (caller, release))
+    is_enough = world.with_bridges(everywhere).has_safe_order()
+    expect choose(fleet, Clashes(fleet), []).sites.all(site => site.service == caller) == is_enough
+    counts.increment(if is_enough { caller } else { 2 })
+  }
+
+  for kind in 0..3 { expect counts[kind] > 20 }
+}
+
+// Each release is its version, any mark, and after a colon its range for `callee`.
+fn rollout(name: Str, callee: Str, releases: [Str]) -> Text {
+  var text = "service {name} from 1 to {releases.size}\n"
+  for release in releases {
+    (version, range) = release.cut(':')
+    text.add("release {version}\n")
+    if range is some(words) { text.add("calls {callee} {words}\n") }
+  }
+
+  text
+}
+
+// The releases that the bridges follow.
+fn sites_in(file: Str) -> List<Text> {
+  fleet = fleet_file.parse(file)
+  choose(fleet, Clashes(fleet), []).sites
+    .map(site => "{fleet.services[site.service].name} {fleet.release(site).version.text}")
+    .sorted()
+}
+
+test "a caller's bridge goes where it's needed, even beyond where the group comes to a stop" {
+  api = rollout("api", "db", ["1: *", "2 required: 1", "3: 1", "4: 2"])
+  expect sites_in(rollout("db", "", ["1", "2"]) + api) == ["api 3"]
+}
+
+test "a service that's a caller in one stretch isn't given its own caller's bridge in another" {
+  db = rollout("db", "", ["1", "2"])
+  api = rollout("api", "db", ["1: 1", "2 required: 2", "3: 2"])
+  web = rollout("web", "api", ["1: <3", "2: 3"])
+  expect sites_in(each(db + api + web, web + api + db)) == ["api 1", "web 1"]
+}
+
+test "the service that's called gets its bridge where the missing version belongs" {
+  mark = each("", " required")
+  db = rollout("db", "", ["1", "2{mark}", "3{mark}", "4", "5"])
+  api = rollout("api", "db", ["1: *", "2 required: 2.5", "3: *"])
+  expect sites_in(db + api) == ["db 2"]
 }

@@ -43,7 +43,7 @@ test "the report on a model's file is true, as it's printed" {
 
 // `stet test --for` gives this one new seeds.
 test "the report is true for any seed" (seed: Int) {
-  file = drawn_files.random_file(seed)
+  file = drawn_files.random_file(seed, marks: each(0.0, 0.5))
   read_back.expect_true(file, report_for(file))
 }
 
@@ -81,10 +81,13 @@ fn follow_advice(file: Str, report: Str) -> Text {
 }
 
 test "following the printed advice makes the rollout go through" {
+  set_time_limit(120s)
+  marks = each(0.0, 0.4)
   var stuck_count = 0
   for seed in 0..2000 {
-    file = model.random_world(seed, max_services: 7).file()
+    file = model.random_world(seed, max_services: 7, marks: marks).file()
     report = report_for(file)
+    if marks > 0.0 and report.contains("can never run") { continue }
     if not report.starts_with("No safe order") { continue }
     expect report_for(follow_advice(file, report)).starts_with("Safe order")
     stuck_count += 1
@@ -95,9 +98,10 @@ test "following the printed advice makes the rollout go through" {
 
 test "a drawn file that's edited as the advice says is accepted, and has a safe order" {
   set_time_limit(120s)
+  marks = each(0.0, 0.5)
   var with_none_count = 0
   for seed in 0..2000 {
-    file = drawn_files.random_file(seed)
+    file = drawn_files.random_file(seed, marks)
     report = report_for(file)
     if not report.contains("Bridge release needed") { continue }
     (amended, _) = read_back.expect_order_works(listings.read(file), report)
@@ -136,10 +140,12 @@ fn with_less_support(listed: Listing, amended: Listing) -> List<Listing> {
 
 test "the advice asks for no new support that some order could do without" {
   set_time_limit(120s)
+  marks = each(0.0, 0.4)
   var tried_count = 0
   for seed in 0..1000 {
-    file = model.random_world(seed).file()
+    file = model.random_world(seed, marks: marks).file()
     report = report_for(file)
+    if marks > 0.0 and report.contains("can never run") { continue }
     if not report.starts_with("No safe order") { continue }
     listed = listings.read(file)
     for less in with_less_support(listed, read_back.expect_order_works(listed, report).0) {
@@ -213,6 +219,42 @@ test "a bridge's 'none' lines are for what its rollout calls, in the order of th
           calls auth none
       Widen the range of db 3 to admit it:
     """)
+}
+
+// Most larger worlds with marks have a release that can never run, so those marks are taken off.
+fn with_runnable_marks(take world: model.World) -> Text {
+  for obstacle in obstacles.find(fleet_file.parse(world.file())) {
+    _ = world.marked.swap_remove((obstacle.required.service, obstacle.required.release))
+  }
+
+  world.file()
+}
+
+test "the report is true of long rollouts with many stretches" {
+  set_time_limit(120s)
+  var blocked_count = 0, several_count = 0
+  for seed in 0..800 {
+    file =
+      with_runnable_marks(model.random_world(seed, max_services: 4, max_releases: 7, marks: 0.4))
+    report = report_for(file)
+    read_back.expect_true(file, report)
+    if report.contains("\nBlocked: ") { blocked_count += 1 }
+    if report.count("Bridge release needed: s0") > 1 { several_count += 1 }
+  }
+
+  expect blocked_count > 30 and several_count > 30
+}
+
+test "larger fleets with required releases get an answer" {
+  set_time_limit(120s)
+  for seed in 0..100 {
+    file =
+      with_runnable_marks(model.random_world(seed, max_services: 15, max_releases: 8, marks: 0.25))
+    report = report_for(file)
+    expect not report_for(follow_advice(file, report)).starts_with("No safe order")
+    listing = listings.read(file)
+    if listing.current() != listing.targets() { read_back.expect_order_works(listing, report) }
+  }
 }
 
 // These are too large for the model, but `plan` panics unless each answer passes its proved check.

@@ -64,3 +64,17 @@ for size in '300 5 2' '150 10 5' '20 50 2'; do
     if [ "$slack" != '1 1' ]; then fleet $size $slack | expect_plan 1 1 '^Once '; fi
   done
 done
+
+# with_required
+# Marks a quarter of the releases on standard input as required, and not the same in each service.
+with_required() {
+  awk '$1 == "service" { s++ } $1 == "release" && (s + $2) % 4 == 0 { $0 = $0 " required" } { print }'
+}
+
+# Each of 200 services has two required releases between its first and its tenth, and runs both.
+fleet 200 10 5 1 1 | with_required | expect_plan 0 400 '(required stop)$'
+fleet 200 10 1 0 1 | with_required | expect_plan 1 400 '(required stop)$'
+fleet 200 10 2 0 0 | with_required | expect_plan 1 400 '(required stop)$'
+
+# Each is tied to the database's major version, so it needs a bridge in each of its three stretches.
+fleet 200 10 0 0 0 | with_database 10 | with_required | expect_plan 1 600 '^Bridge release needed'
