@@ -1,4 +1,5 @@
 // What bars an upgrade: a clash with a live release, or a dead end that it would lead into.
+import bitset { BitSet }
 import ./clashes { Clashes }
 import ./dead_ends { DeadEnd, Span }
 import ./fleets { Pin }
@@ -119,25 +120,29 @@ pub fn Barriers.is_held(self, span: Span) -> Bool { span.high < @clashes.target(
 
 // Adds the services that may be able to move now that this one has.
 pub fn Barriers.wake(self, region: Region, service: Int, edit pending: Worklist) {
-  var affected = @clashes.neighbors[service].keys()
-  affected.push(service)
-  if @entrants.get(service) is some(others) { affected.append(others.keys()) }
-  for other in affected {
-    if region.spans[other] is some(span) and @is_held(span) { pending.add(other) }
-  }
+  for other in @clashes.neighbors[service] { @wake_one(region, other, edit pending) }
+  @wake_one(region, service, edit pending)
+  others = @entrants.get(service) else return
+  for other in others { @wake_one(region, other, edit pending) }
+}
+
+fn Barriers.wake_one(self, region: Region, service: Int, edit pending: Worklist) {
+  if region.spans[service] is some(span) and @is_held(span) { pending.add(service) }
 }
 
 // A queue that holds each service at most once.
-pub type Worklist { queue: Deque<Int> = Deque(), queued: Set<Int> = Set() }
+pub type Worklist { queue: Deque<Int> = Deque(), queued: BitSet = BitSet() }
 
 pub fn Worklist.new() -> Worklist { Worklist {} }
 
 pub fn Worklist.add(edit self, service: Int) {
-  if @queued.add(service) { @queue.push_back(service) }
+  if @queued.has(service) { return }
+  @queued.add(service)
+  @queue.push_back(service)
 }
 
 pub fn Worklist.pop(edit self) -> Int? {
   service = try @queue.pop_front()
-  _ = @queued.swap_remove(service)
+  @queued.remove(service)
   service
 }
