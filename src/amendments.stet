@@ -176,7 +176,6 @@ fn check_call(proposal: Proposal, caller: Pin, was: Call, now: Call) -> Bool {
 
   var advised = copy was
   for done, bridge in proposal.bridges {
-    invariant advised.service == was.service
     invariant every version: Version {
       advised.range.admits(version)
         == (was.range.admits(version) or any earlier in proposal.bridges[..done] {

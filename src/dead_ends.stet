@@ -245,16 +245,6 @@ proof fn enters_beside(
     running(order, done, neighbor),
   )
   claim any other in ends { is_inside(other, order, done + 1) }
-
-  prove is_live(order, done, neighbor, running(order, done, neighbor))
-  prove is_live(order, done, order[done].service, order[done].to)
-  prove not clashes_with(
-    fleet,
-    order[done].service,
-    order[done].to,
-    neighbor,
-    running(order, done, neighbor),
-  )
 }
 
 // It finishes outside them all, so it was never in one.

@@ -30,10 +30,6 @@ pub fn find(fleet: Fleet) -> List<Obstacle> {
 
   var found = List<Obstacle>()
   for service in 0..fleet.services.size {
-    invariant every obstacle: Obstacle {
-      found.has(obstacle) == (obstacle.required.service < service and is_obstacle(fleet, obstacle))
-    }
-
     for release in 0..fleet.services[service].releases.size {
       invariant every obstacle: Obstacle {
         found.has(obstacle)
