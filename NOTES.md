@@ -27,9 +27,9 @@ None.
 - An upgrade may skip a listed release, unless it's required. Only the word `required`, in lower
   case, may follow a release's version.
 - If today's versions are unsupported, there's no order, even if an upgrade would mend them.
-- A required release can never run if it doesn't admit its own version, or has an unsupported call to
-  or from a service that isn't being upgraded. Every such release is reported, by service and then
-  oldest first, with no advice. An unsupported start or end is reported in their place.
+- A required release can never run if it doesn't admit its own version, or has an unsupported call
+  to or from a service that isn't being upgraded. Every such release is reported, by service and
+  then oldest first, with no advice. An unsupported start or end is reported in their place.
 - Releases may be listed in any order. Those below the current version or above the target are
   checked for mistakes, and otherwise ignored.
 - A file is refused if it has no services, calls an unlisted one, or lists a service, a release or a
@@ -46,12 +46,12 @@ None.
 - The same file always gives the same answer. It needn't have the fewest upgrades or bridges.
 - A stuck group is shown once, where it comes to a stop among the listed releases if all other
   services are left aside. A service's "can't go to" lines end at its next required release.
-- If the waits in those lines form no cycle, a `Blocked:` line names the first service whose required
-  release waits for one that's at its target. Waiting for a service's own copies counts as a cycle.
-- In a file with no required release, every bridge has a cycle shown. In any file, a bridge may break
-  cycles that aren't shown.
-- Required releases cut a service's rollout into stretches, and each stretch gets at most one bridge.
-  If it's stuck at two points, that bridge spans both. A service's bridges are given oldest first.
+- If the waits in those lines form no cycle, a `Blocked:` line names the first service whose
+  required release waits for one that's at its target. A wait for its own copies counts as a cycle.
+- In a file with no required release, every bridge has a cycle shown. In any file, a bridge may
+  break cycles that aren't shown.
+- Required releases cut a service's rollout into stretches, and each stretch gets at most one
+  bridge. If it's stuck at two points, that bridge spans both. A service's come oldest first.
 - A bridge has no mark, and never replaces a required release or lets its service skip one.
 - A bridge goes to a caller where that works, since a caller can widen its own ranges, and next to
   the service that's stuck with the most neighbors. Otherwise it goes to the service that's called.
@@ -59,6 +59,10 @@ None.
   already admit another number. It's taken to call every service that either of those two calls.
 - The next patch after 1.4 is 1.4.1, and after 1.4.1.7 it's 1.4.1.8. If that isn't below the next
   release, the bridge gets more numbers, as in 1.4.0.1.
+- If a required release needs a version that its callee doesn't list, the callee's bridge goes
+  between the releases where that version belongs, if its range admits one there.
+- If one range is widened for several bridges, each bridge's advice adds its own number to the range
+  that the earlier advice left.
 - A bridge's ranges list just the versions that are live beside it in the order that's printed.
 - After its ranges, a bridge's listing has a `none` line for each other service that some release in
   its service's rollout calls, in the order in which the file lists those services.

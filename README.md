@@ -38,7 +38,8 @@ It exits with 0 for a safe order, 1 if there's none, 2 for bad input, and 3 if o
       4.  web      7.0 -> 7.1
 
 If a caller's range doesn't admit the bridge, the advice says how to widen it. Do that only once the
-bridge really serves that caller.
+bridge really serves that caller. A range that's widened for several bridges gains them one at a
+time, so follow the advice from the top.
 
 ## The file
 
@@ -72,6 +73,26 @@ A version is numbers joined by dots, and 2, 2.0 and 2.0.0 are the same one.
 | `1.x \|\| 3.x` | either |
 | `*` | anything |
 
+## Required releases
+
+An upgrade skips the releases that it doesn't need. If one has to run, such as for a data migration,
+mark it:
+
+    release 2.5 required
+
+Every order then upgrades the service to it, and finishes that upgrade before going further. The row
+is tagged `(required stop)`, and a neighbor may have to wait until the release has come and gone.
+The mark has no effect on the current release, the target, or a release outside the rollout.
+
+A required release can never run if it doesn't admit its own version, or has an unsupported call to
+or from a service that isn't being upgraded. Those calls are listed, and no bridge is advised.
+
+Required releases cut a rollout into stretches, and each stretch may get one bridge. A bridge never
+replaces a required release, so keep your marks when you follow the advice. If a service that has
+finished blocks a required release, the waits may form no cycle, and the report then says:
+
+    Blocked: api waits for db, which is at its target
+
 ## What's proved, and what's tested
 
 These are proved for every input:
@@ -82,6 +103,8 @@ These are proved for every input:
   makes, the earliest in the file is found, with a call that it lacks. No other release is.
 - The calls found unsupported among the current versions, and among the targets, are exactly the
   unsupported ones. No order is given while there are any.
+- If both ends are supported, the calls found to keep a required release from ever running are
+  exactly those that do. No order or advice is given while there are any.
 - A number that's chosen between two versions is strictly between them. Widening a range for a
   version adds just that one.
 
@@ -90,10 +113,12 @@ print one that fails. Those checks are proved to guarantee that:
 
 - An order moves one service at a time, forward through its list of releases, until all are at the
   last. No live release ever calls one that it doesn't support, even during an upgrade.
-- When the answer is that there's no safe order, no order of upgrades is safe.
+- An order, with bridges or without, has an upgrade to each of your required releases.
+- When the answer is that there's no safe order, no order that runs every required release is safe.
 - The order that comes with bridges is safe for your fleet with just the advised changes. It keeps
-  every service, release, call and target. A bridge is numbered between two of your releases and
-  calls every service that they do. A range gains nothing but a bridge that it's advised to admit.
+  every service, release, mark, call and target. A bridge is numbered between two of your releases,
+  calls every service that they do, and has no mark. A stretch has at most one, and a service's
+  come oldest first. A range gains nothing but the bridges that it's advised to admit.
 - In that order, two releases that you listed are only live together if your own ranges allow it.
 
 The proofs start from the services as they were read, and stop at the answer before it's put into
@@ -101,14 +126,17 @@ words. They don't rule out a panic. The rest is only tested, mostly on thousands
 against a separate reader and a brute-force model:
 
 - Reading the file: that no line is skipped, that a refusal names a bad line, that a valid range is
-  accepted, and that each service's list runs in order from its current release to its target.
+  accepted, that each mark is read, and that each service's list runs in order from its current
+  release to its target.
 - That a misspelled first word is blamed on its own line.
 - That a file is refused once a left-out call is found, and only after any other mistake.
 - The words that are printed. The tests read back the unsupported calls, the cycles and the advice,
   make the advised edits, and replay the printed order, with bridges or without. They also check
   that the edited file is accepted.
 - That the search ends, with an answer that passes its checks.
-- That the services shown with a cycle are stuck, and that each has a part in it.
+- That the services shown as stuck are, and that each has a part in it. That a group is shown once,
+  with a real cycle, or with a `Blocked:` line if its waits form none.
+- That of two services, where only one calls the other, the caller gets the bridges if that works.
 - That no bridge could be left out, that each is asked to support just what's live beside it, and
   that no other number would suit more of its callers.
 - That no version that the advice adds to a range could be left out while the rest stays as it is.
@@ -128,6 +156,22 @@ out bridges takes longer, and nothing is printed until it's done:
 | 1,000 services with ten releases, which all wait in one cycle | 40 seconds |
 | 20 services with 100 releases, which all wait in one cycle | 8 seconds |
 | 10 services with 300 releases, likewise | 80 seconds |
+
+These have 200 services with up to ten releases, of which a quarter are required:
+
+| Fleet with required releases | Time |
+|-|-|
+| Five calls each, with a safe order | 0.2 seconds |
+| Five releases and two calls each that have to match exactly, which takes 224 bridges | 1 second |
+| Five calls each, which all wait in one cycle, and take 15 bridges | 3 seconds |
+| Three calls each, with ranges of mixed widths, which take about 125 bridges | 6 to 10 seconds |
+| All tied to one database's major version, which takes 585 bridges | 7 seconds |
+| Five calls each that have to match exactly, which takes 493 bridges | 10 seconds |
+| All tied to one database, and waiting in a cycle too | 35 seconds |
+
+Required releases make the hard cases below harder. Stuck fleets of that size with narrow ranges on
+three to five random neighbors, in which newer releases often drop newer neighbors, took 40 seconds,
+or were stopped after 100.
 
 The search never gives up, and its worst case is exponential. That shows when many ranges have
 holes, or newer releases drop support for newer neighbors. 300 services with a hole in up to a fifth

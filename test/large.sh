@@ -68,7 +68,9 @@ done
 # with_required
 # Marks a quarter of the releases on standard input as required, and not the same in each service.
 with_required() {
-  awk '$1 == "service" { s++ } $1 == "release" && (s + $2) % 4 == 0 { $0 = $0 " required" } { print }'
+  awk '$1 == "service" { s++ }
+    $1 == "release" && (s + $2) % 4 == 0 { $0 = $0 " required" }
+    { print }'
 }
 
 # Each of 200 services has two required releases between its first and its tenth, and runs both.
