@@ -1,14 +1,22 @@
 # Notes
 
 ## Open questions about the spec
-None.
+`--avoid` is meant to give the answer that I'd get if the release weren't listed. In three cases
+that would break a rule below, so the rule wins. Are these the answers that the owner wants?
+- **The release is required.** Leaving it out would skip it (rule 9), so the value is refused, as
+  the current release and the target are. To plan without it, take its mark off in the file.
+- **A bridge would get an avoided release's number.** The order would name that release (rule 11),
+  and the edited file would list it twice (rule 5). So the bridge gets another number.
+- **Only avoided releases call some service.** The file still lists them, and would be refused if a
+  bridge said nothing of that call (rule 5). So the bridge keeps its `none` line for it.
 
 ## Rules that must always hold
 1. If I follow the order, no live version ever calls a version that it doesn't support, even while
    the old and new copies of a service are both running.
 2. The order upgrades one service at a time, only to releases that I listed, and leaves every
    service at its target.
-3. I'm never told that there's no safe order when there's one that runs every required release.
+3. I'm never told that there's no safe order when there's one that runs every required release, and
+   none that I said to avoid.
 4. The services that I'm told are stuck really are, and none is blamed that has no part in it.
 5. If I build the bridge releases as described, the rollout goes through, and I'm not asked for one
    that could be left out. If I edit my file just as the advice says, keeping my marks, it's
@@ -20,6 +28,7 @@ None.
 9. No order that I'm given, with bridges or without, takes a service past a required release without
    running it. A required release is a marked one that's strictly between current and target.
 10. I'm never shown a cycle that isn't one.
+11. No order that I'm given, with bridges or without, runs a release that I said to avoid.
 
 ## Other rules
 - An order never moves a service backward or past its target, and a target below the current version
@@ -59,10 +68,14 @@ None.
   already admit another number. It's taken to call every service that either of those two calls.
 - The next patch after 1.4 is 1.4.1, and after 1.4.1.7 it's 1.4.1.8. If that isn't below the next
   release, the bridge gets more numbers, as in 1.4.0.1.
+- A bridge's place and the order are chosen as if avoided releases weren't listed. So is its number,
+  unless that's an avoided one. It then gets the next patch that isn't avoided, unless more of its
+  callers admit another such number, and ranges are widened for the number that it gets.
 - If a required release needs a version that its callee doesn't list, the callee's bridge goes
   between the releases where that version belongs, if its range admits one there.
 - If one range is widened for several bridges, each bridge's advice adds its own number to the range
   that the earlier advice left.
 - A bridge's ranges list just the versions that are live beside it in the order that's printed.
 - After its ranges, a bridge's listing has a `none` line for each other service that some release in
-  its service's rollout calls, in the order in which the file lists those services.
+  its service's rollout calls, avoided or not, in the order in which the file lists those services.
+- The argument after `--avoid` is its value even if it begins with a dash, as a service's name may.
