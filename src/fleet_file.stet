@@ -139,19 +139,21 @@ fn read_releases(lines: [Line], headings: Headings) -> List<Listed> {
 }
 
 // A service as the file lists it, from its current release to its target.
-type Rollout { name: Text, releases: List<Listed> }
+type Rollout { name: Text, releases: List<Listed>, outside: List<Version> }
 
 fn Rollout.service(self) -> Service {
-  Service { name: @name, releases: @releases.map(listed => listed.release) }
+  Service { name: @name, releases: @releases.map(listed => listed.release), outside: @outside }
 }
 
-// Reads a heading and the lines below it. Releases outside the rollout are checked and left out.
+// Reads a heading and the lines below it. Releases outside the rollout are checked, and only their
+// versions are kept.
 fn read_rollout(lines: [Line], headings: Headings) -> Rollout {
   heading = read_heading(lines[0])
   releases = read_releases(lines[1..], headings)
   first = find_release(releases, heading.current, lines[0])
   last = find_release(releases, heading.target, lines[0])
-  Rollout { name: heading.name, releases: releases[first..last + 1] }
+  outside = (releases[..first] + releases[last + 1..]).map(listed => listed.release.version)
+  Rollout { name: heading.name, releases: releases[first..last + 1], outside }
 }
 
 fn find_release(releases: [Listed], version: Version, heading: Line) -> Int {

@@ -5,7 +5,12 @@ import ./versions { Version, VersionRange }
 pub data Fleet { services: List<Service> }
 
 // The releases go from the current one to the target, and each is known by its position.
-pub data Service { name: Text, releases: List<Release> }
+pub data Service {
+  name: Text,
+  releases: List<Release>,
+  outside: List<Version>,       // those that are listed below the current one or above the target
+  avoided: List<Release> = [],  // those that --avoid took out of `releases`
+}
 
 // `is_marked` is whether its line ends with 'required'.
 pub data Release { version: Version, calls: List<Call>, is_marked: Bool = false }
@@ -44,6 +49,10 @@ pub fn Service.callees(self) -> List<Int> {
   }
 
   Set.of(@releases.flat_map(release => release.calls.map(call => call.service))).keys().sorted()
+}
+
+pub fn Service.avoids(self, version: Version) -> Bool {
+  @avoided.any(release => release.version.rank == version.rank)
 }
 
 pub fn Release.call_to(self, service: Int) -> edit Call? {

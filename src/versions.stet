@@ -64,6 +64,10 @@ pub fn parse_version(text: Str) -> Version? {
   version_of(text, try parse_numbers(text))
 }
 
+pub fn Version.is_among(self, others: [Version]) -> Bool {
+  others.any(other => other.rank == @rank)
+}
+
 // A sign comes before any that it begins with, so that the first match is the right one.
 table Comparison | sign: Str {
   at_least       | ">="
