@@ -167,7 +167,15 @@ fn choose_version(edit fleet: Fleet, bridge: Pin, live: [Pin], bridges: [Pin]) {
     .filter(pin => not bridges.has(pin))
     .filter_map(pin => fleet.release(pin).call_to(bridge.service)?.range)
   (low, high) = (fleet.release(bridge.shifted(-1)), fleet.release(bridge.shifted(1)))
-  fleet.release(bridge).version = versions.best_between(low.version, high.version, ranges)
+  avoided = fleet.services[bridge.service].avoided.map(release => release.version)
+
+  // Leaving the avoided numbers out from the start could change which of the others wins a tie.
+  usual = versions.best_between(low.version, high.version, ranges)
+  fleet.release(bridge).version = if usual.is_among(avoided) {
+    versions.best_between(low.version, high.version, ranges, avoided)
+  } else {
+    usual
+  }
 }
 
 // A bridge does the work of the releases on both sides of it, so it calls whatever either does.

@@ -248,8 +248,20 @@ pub fn just_after(low: Version, high: Version) -> Version {
   }
 }
 
-// A version strictly between two others, which as many of these ranges as possible admit.
-pub fn best_between(low: Version, high: Version, ranges: [VersionRange]) -> Version {
+fn free_after(low: Version, high: Version, taken: [Version]) -> Version {
+  var version = just_after(low, high)
+  while version.is_among(taken) { version = just_after(version, high) }
+  version
+}
+
+// A version strictly between two others that isn't taken, which as many of these ranges as possible
+// admit.
+pub fn best_between(
+  low: Version,
+  high: Version,
+  ranges: [VersionRange],
+  taken: [Version] = [],
+) -> Version {
   require low.rank < high.rank
   claim low.rank < result.rank < high.rank
 
@@ -270,13 +282,13 @@ pub fn best_between(low: Version, high: Version, ranges: [VersionRange]) -> Vers
   prove every point in points { low.rank <= point.rank <= high.rank }
 
   // The first candidate wins a tie.
-  var candidates: List<Version> = [just_after(low, high)]
+  var candidates: List<Version> = [free_after(low, high, taken)]
   for at in 0..points.size - 1 {
     invariant every candidate in candidates { low.rank < candidate.rank < high.rank }
     invariant at == 0 or low.rank < points[at].rank
 
-    if at > 0 { candidates.push(points[at]) }
-    candidates.push(just_after(points[at], points[at + 1]))
+    if at > 0 and not points[at].is_among(taken) { candidates.push(points[at]) }
+    candidates.push(free_after(points[at], points[at + 1], taken))
   }
 
   candidates.max_by(candidate => ranges.count(range => range.admits(candidate)))

@@ -50,8 +50,8 @@ test "a widened range admits one more version, and reads back the same" {
   expect admitted(widened.text) == "1 1.9 10" and widened == range(widened.text)
 }
 
-fn between(low: Str, high: Str, ranges: [Str] = []) -> Text {
-  best_between(version(low), version(high), ranges.map(range)).text
+fn between(low: Str, high: Str, ranges: [Str] = [], taken: [Str] = []) -> Text {
+  best_between(version(low), version(high), ranges.map(range), taken.map(version)).text
 }
 
 test "a new version is the next patch, unless more ranges admit another" {
@@ -66,6 +66,15 @@ test "a new version is the next patch, unless more ranges admit another" {
   expect between("1.4", "2.3", ["2.x"]) == "2.0"
   expect between("1.4", "2", ["<2", ">=1.9"]) == "1.9"
   expect between("1.4", "2", [">1.9", "<1.9.1"]) == "1.9.0.1"
+}
+
+test "a new version is never one that's taken" {
+  expect between("1", "2", taken: ["1.0.2", "1.0.1.0"]) == "1.0.3"
+  expect between("1", "1.0.2", taken: ["1.0.1"]) == "1.0.1.1"
+  expect between("1.4", "2.3", ["2.x"], taken: ["2"]) == "2.0.1"
+  expect between("1", "2", ["<=1.0.1"], taken: ["1.0.1"]) == "1.0.0.1"
+  expect between("1", "2", ["1.5 || 1.7"], taken: ["1.5"]) == "1.7"
+  expect between("1", "2", ["1.5"], taken: ["1.5"]) == "1.0.1"
 }
 
 test "a drawn range is accepted, and admits what the plain reader says" {
