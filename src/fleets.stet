@@ -51,6 +51,13 @@ pub fn Service.callees(self) -> List<Int> {
   Set.of(@releases.flat_map(release => release.calls.map(call => call.service))).keys().sorted()
 }
 
+// The file has to mention each of these in every release of its rollout, since avoided releases are
+// still listed there.
+pub fn Service.callees_in_file(self) -> List<Int> {
+  of_avoided = @avoided.flat_map(release => release.calls.map(call => call.service))
+  Set.of(@callees() + of_avoided).keys().sorted()
+}
+
 pub fn Service.avoids(self, version: Version) -> Bool {
   @avoided.any(release => release.version.rank == version.rank)
 }

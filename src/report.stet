@@ -116,7 +116,7 @@ fn bridge_advice(fleet: Fleet, bridge: Bridge) -> Text {
 
   text.add("  List it in the file as:\n    release {version(fleet, pin)}\n")
   for call in fleet.release(pin).calls { text.add(call_line(fleet, call)) }
-  for callee in fleet.services[pin.service].callees() {
+  for callee in fleet.services[pin.service].callees_in_file() {
     if fleet.release(pin).call_to(callee) is none {
       text.add("      calls {name(fleet, callee)} none\n")
     }

@@ -1,11 +1,12 @@
+import ./avoidance
 import ./drawn_files
 import ./fleet_file
 import ./listings { Label, Listing }
 import ./model
 import ./read_back { Answer }
 
-fn report_for(file: Str) -> Text {
-  fleet = fleet_file.parse(file)
+fn report_for(file: Str, avoided: [Text] = []) -> Text {
+  fleet = avoidance.without(fleet_file.parse(file), avoided)
   describe(fleet, planner.plan(fleet))
 }
 
@@ -219,6 +220,29 @@ test "a bridge's 'none' lines are for what its rollout calls, in the order of th
           calls auth none
       Widen the range of db 3 to admit it:
     """)
+}
+
+test "a bridge says 'none' for a service that only an avoided release calls" {
+  file = """
+    service api from 1 to 2
+      release 1
+        calls db 1
+        calls cache none
+      release 1.5
+        calls db 1 || 2
+        calls cache 7
+      release 2
+        calls db 2
+        calls cache none
+    service db from 1 to 2
+      release 1
+      release 2
+    service cache at 7
+      release 7
+    """
+  report = report_for(file, ["api@1.5"])
+  expect report.contains("release 1.0.1\n      calls db 1 || 2\n      calls cache none\n\n")
+  expect report_for(follow_advice(file, report), ["api@1.5"]).starts_with("Safe order")
 }
 
 // Most larger worlds with marks have a release that can never run, so those marks are taken off.
