@@ -1,7 +1,8 @@
-// rollout FILE
+// rollout [--avoid SERVICE@VERSION]... FILE
 import cli
 import io
 import system
+import ./avoidance
 import ./fleet_file
 import ./planner
 import ./report
@@ -11,9 +12,11 @@ import ./report
 data Options {
   // the services, their releases and what each calls, or - for standard input
   file: cli.FileOrDash,
+  // plan without this release, which can't be current, a target or required
+  avoid: List<cli.AnyText>,
 }
 
-Options is cli.Cli { file as "FILE" }
+Options is cli.Cli { file as "FILE", avoid as "--avoid SERVICE@VERSION" }
 
 table Exit      | code: u8 {
   safe_order    | 0
@@ -32,12 +35,16 @@ fn main() -> u8 {
     return complain(:bad_input, "{e}")
   }
 
-  fleet = fleet_file.parse(file) catch mistake {
+  listed = fleet_file.parse(file) catch mistake {
     return complain(:bad_input, "line {mistake.line}: {mistake.message}")
   }
 
   // An empty file is more likely a broken pipeline than a rollout with nothing to do.
-  if fleet.services.is_empty() { return complain(:bad_input, "the file lists no services") }
+  if listed.services.is_empty() { return complain(:bad_input, "the file lists no services") }
+
+  fleet = avoidance.without(listed, options.avoid.map(value => value.text())) catch refusal {
+    return complain(:bad_input, "can't avoid '{refusal.value}': {refusal.reason.message}")
+  }
 
   verdict = planner.plan(fleet)
   io.write_stdout(report.describe(fleet, verdict)) catch e {

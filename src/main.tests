@@ -433,3 +433,113 @@ test "an answer that nobody receives exits with 3, whatever it was" with scenari
     expect tool.stderr().starts_with("rollout: the output is incomplete: ")
   })
 }
+
+// Either of api 2.5 and 2.6 lets db be upgraded.
+const two_ways = """
+  service api from 2.3 to 3.0
+    release 2.0
+      calls db 13.x
+    release 2.3
+      calls db 14.x
+    release 2.5
+      calls db 14.x || 15.x
+    release 2.6
+      calls db 14.x || 15.x
+    release 3.0
+      calls db 15.x
+  service db from 14.9 to 15.2
+    release 14.9
+    release 15.2
+    release 16.0
+  """
+
+fn run_avoiding(values: Str, input: Str = two_ways) -> CommandResult {
+  run_command(values.split(' ').map(value => "--avoid '{value}' ").join("") + "-", input)
+}
+
+fn order_through(stop: Str) -> CommandResult {
+  stdout = """
+    Safe order, 3 upgrades:
+      1.  api  2.3 -> {stop}    (intermediate stop)
+      2.  db   14.9 -> 15.2
+      3.  api  {stop} -> 3.0
+
+    """
+  CommandResult { stdout }
+}
+
+test "--avoid gives another order if there is one" with scenarios {
+  with_tool(() => {
+    expect run_avoiding("api@2.6") == order_through("2.5")
+    expect run_avoiding("api@2.5.0 db@16 api@2.0 api@2.5") == order_through("2.6")
+  })
+}
+
+test "--avoid gives the usual advice if no order is left" with scenarios {
+  stdout = """
+    No safe order exists among the listed releases.
+
+    Cycle: api -> db -> api (each waits for the next)
+      Upgrades come to a stop at api 2.3, db 14.9:
+        api can't go to 3.0, because api 3.0 needs db 15.x, not 14.9
+        db can't go to 15.2, because api 2.3 needs db 14.x, not 15.2
+
+    Bridge release needed: api 2.3.1 (between 2.3 and 3.0)
+      It has to be able to call db 14.9, db 15.2.
+      List it in the file as:
+        release 2.3.1
+          calls db 14.9 || 15.2
+
+    Once that bridge exists, this order is safe:
+      1.  api  2.3 -> 2.3.1  (bridge)
+      2.  db   14.9 -> 15.2
+      3.  api  2.3.1 -> 3.0
+
+    """
+  with_tool(() => {
+    expect run_avoiding("api@2.5 api@2.6") == CommandResult { exit_code: 1, stdout }
+    expect run_avoiding("api@2.3.1 api@2.6", two_ways.replace("2.5", "2.3.1"))
+      == CommandResult { exit_code: 1, stdout: stdout.replace("2.3.1", "2.3.2") }
+  })
+}
+
+fn refusal(value: Str, reason: Str) -> CommandResult {
+  CommandResult { exit_code: 2, stderr: "rollout: can't avoid '{value}': {reason}\n" }
+}
+
+test "the first value that can't be avoided is quoted as it was typed" with scenarios {
+  with_tool(() => {
+    expect run_avoiding("api@2.5 db@15.2.0") == refusal("db@15.2.0", "it's the service's target")
+    expect run_avoiding("api@2.3") == refusal("api@2.3", "it's the service's current release")
+    expect run_avoiding("api@2.4 cache@1")
+      == refusal("api@2.4", "the file doesn't list that release")
+    expect run_avoiding("-api@1 api") == refusal("-api@1", "the file doesn't list that service")
+    expect run_avoiding("api@2.5", two_ways.replace("2.5", "2.5 required"))
+      == refusal("api@2.5", "it's a required release, which no order may skip")
+    for value in ["api:2.5", ""] {
+      expect run_avoiding(value) == refusal(value, "expected SERVICE@VERSION, such as api@2.5")
+    }
+  })
+}
+
+test "a mistake in the file comes before a refused value, even in an avoided release"
+    with scenarios {
+  values = each("cache@1 api@2.5", "api:2.5", "api@2.5")
+  input = two_ways.replace("2.5\n    calls db 14.x || 15.x", "2.5")
+  with_tool(() => {
+    expect run_avoiding(values, input) == CommandResult {
+      exit_code: 2,
+      stderr: "rollout: line 6: release 2.5 has no 'calls' line for db, which another release in "
+        + "the rollout calls: add one with a range or 'none'\n",
+    }
+
+    expect run_avoiding(values, "")
+      == CommandResult { exit_code: 2, stderr: "rollout: the file lists no services\n" }
+  })
+}
+
+test "--help describes --avoid" with scenarios {
+  with_tool(() => {
+    expect run_command("--help").stdout.contains("--avoid SERVICE@VERSION")
+  })
+}
