@@ -3,7 +3,15 @@
 import ./model { Move, World }
 
 pub data Listing { services: List<Entry> = [], bad_lines: List<Int> = [] }
-pub data Entry { line: Int, name: Text, current: Text, target: Text, releases: List<Listed> = [] }
+
+pub data Entry {
+  line: Int,
+  name: Text,
+  current: Text,
+  target: Text,
+  releases: List<Listed> = [],
+  avoided: List<Listed> = [],  // These are still in the file, but no longer among `releases`.
+}
 
 // `calls` has a range for each service's name, and `uncalled` has the names that get 'none'.
 pub data Listed {
@@ -171,9 +179,10 @@ pub fn Entry.required(self) -> List<Label> {
     .map(release => Label { service: @name, version: release.version })
 }
 
-// The services for which some release in the entry's rollout has a range, in the file's order.
+// The services for which some release in the entry's rollout has a range, avoided or not, in the
+// file's order.
 pub fn Listing.called_by(self, entry: Entry) -> List<Text> {
-  rollout = entry.rollout()
+  rollout = Entry { ..entry, releases: entry.releases + entry.avoided }.rollout()
   @services
     .map(other => copy other.name)
     .filter(name => rollout.any(release => release.calls.has(name)))
@@ -198,7 +207,7 @@ pub fn Listing.file(self) -> Text {
   var file = ""
   for entry in @services {
     file.add("service {entry.name} from {entry.current} to {entry.target}\n")
-    for release in entry.releases {
+    for release in entry.releases + entry.avoided {
       file.add("release {release.version}{if release.is_marked { " required" } else { "" }}\n")
       for name, range in release.calls { file.add("calls {name} {range}\n") }
       for name in release.uncalled { file.add("calls {name} none\n") }
@@ -245,6 +254,17 @@ pub data Label { service: Text, version: Text }
 pub fn Listing.release(self, label: Label) -> edit Listed {
   @entry(label.service).releases.first_where(release => release.version == label.version)
     else panic("no such release")
+}
+
+pub fn Listing.avoid(edit self, label: Label) {
+  release = copy @release(label)
+  edit entry = @entry(label.service)
+  entry.releases.retain(other => other != release)
+  entry.avoided.push(release)
+}
+
+pub fn Listing.avoids(self, label: Label) -> Bool {
+  @entry(label.service).avoided.any(release => numbers(release.version) == numbers(label.version))
 }
 
 pub fn Listing.current(self) -> List<Label> {

@@ -6,9 +6,10 @@ import ./listings { Label, Listed, Listing, numbers }
 pub type Answer = nothing_to_do | safe | unsupported | unrunnable | stuck
 
 // Expects the report to be true of the file, and returns the kind of answer that it had to give.
-pub fn expect_true(file: Str, report: Str) -> ignorable Answer {
-  listing = listings.read(file)
+pub fn expect_true(file: Str, report: Str, avoided: [Label] = []) -> ignorable Answer {
+  var listing = listings.read(file)
   expect listing.bad_lines == [] and listing.omissions() == []
+  for label in avoided { listing.avoid(label) }
 
   complaints = complaint_list("current", listing.complaints(listing.current()))
     + complaint_list("target", listing.complaints(listing.targets()))
@@ -108,7 +109,7 @@ pub fn expect_order_works(listing: Listing, report: Str) -> ignorable (Listing, 
   (amended, bridges)
 }
 
-// Carries out a printed order, and expects rules 1, 2 and 9 of NOTES.md to hold. Returns what's
+// Carries out a printed order, and expects rules 1, 2, 9 and 11 of NOTES.md to hold. Returns what's
 // live during each upgrade.
 fn replay(listing: Listing, rows: [Str], bridges: [Label]) -> ignorable List<List<Label>> {
   var state = listing.current(), periods = List<List<Label>>()
@@ -119,6 +120,7 @@ fn replay(listing: Listing, rows: [Str], bridges: [Label]) -> ignorable List<Lis
     next = Label { service, version: to }
     position = listing.position(service)
     expect number == "{at + 1}." and from == state[position].version and numbers(from) < numbers(to)
+    expect not listing.avoids(next)
     required = listing.entry(service).required()
     expect not required.any(label => numbers(from) < numbers(label.version) < numbers(to))
     stop = if required.has(next) { "(required stop)" } else { "(intermediate stop)" }
@@ -205,13 +207,14 @@ fn expect_duties(listing: Listing, bridge: Label, beside: [Label], advice: Str) 
     == others.filter(label => listing.release(label).calls.has(bridge.service))
 }
 
-// No other number in the bridge's gap is admitted by more of the `listed` releases that it meets.
+// No free number in the bridge's gap is admitted by more of the `listed` releases that it meets.
 fn expect_best_number(unedited: Listing, bridge: Label, listed: [Label]) {
   ranges = listed.filter_map(label => unedited.release(label).calls.get(bridge.service))
   admitting = ranges.count(range => listings.admits(range, bridge.version))
   rollout = unedited.entry(bridge.service).rollout().map(release => numbers(release.version))
   next = rollout.count(version => version < numbers(bridge.version))
   for rival in sample_versions {
+    if unedited.avoids(Label { ..bridge, version: rival }) { continue }
     if rollout[next - 1] < numbers(rival) < rollout[next] {
       expect ranges.count(range => listings.admits(range, rival)) <= admitting
     }

@@ -11,8 +11,9 @@ fleet() {
       printf "service s%d from 1 to %d\n", s, releases
       for (r = 1; r <= releases; r++) {
         printf "release %d\n", r
+        oldest = r > behind ? r - behind : 0
         for (c = 1; c <= calls; c++)
-          printf "calls s%d >=%d <%d\n", (s + c) % services, r - behind, r + ahead + 1
+          printf "calls s%d >=%d <%d\n", (s + c) % services, oldest, r + ahead + 1
       }
     }
   }'
@@ -26,11 +27,11 @@ with_database() {
   seq -f 'release %g' "$1"
 }
 
-# expect_plan EXIT_CODE COUNT PATTERN
+# expect_plan EXIT_CODE COUNT PATTERN [OPTIONS]
 # Plans standard input, in at most 30 s of processor time, and expects COUNT lines to match.
 expect_plan() {
   code=0
-  (ulimit -t 30 && exec "$PROGRAM" -) > out || code=$?
+  (ulimit -t 30 && exec "$PROGRAM" ${4-} -) > out || code=$?
   count=$(grep -c -- "$3" out) || true
   if [ "$code" != "$1" ] || [ "$count" != "$2" ]; then
     echo "expected exit code $1 and $2 lines with '$3', but got $code and $count"
@@ -80,3 +81,9 @@ fleet 200 10 2 0 0 | with_required | expect_plan 1 400 '(required stop)$'
 
 # Each is tied to the database's major version, so it needs a bridge in each of its three stretches.
 fleet 200 10 0 0 0 | with_database 10 | with_required | expect_plan 1 600 '^Bridge release needed'
+
+# Neighbors can be two releases apart, so none of 1,000 services has to run its fifth.
+fleet 1000 10 5 2 2 | expect_plan 0 0 '-> 5 ' "$(seq -f '--avoid s%g@5' 0 999)"
+
+# If they can only be one apart, every second service needs a bridge in its place.
+fleet 200 10 1 1 1 | expect_plan 1 100 '^Bridge release needed' "$(seq -f '--avoid s%g@5' 0 199)"
