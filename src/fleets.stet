@@ -51,9 +51,19 @@ pub fn Service.callees(self) -> List<Int> {
   Set.of(@releases.flat_map(release => release.calls.map(call => call.service))).keys().sorted()
 }
 
+spec fn is_called_in(releases: [Release], callee: Int) -> Bool {
+  any release in releases {
+    any call in release.calls { call.service == callee }
+  }
+}
+
 // The file has to mention each of these in every release of its rollout, since avoided releases are
 // still listed there.
 pub fn Service.callees_in_file(self) -> List<Int> {
+  claim every callee: Int {
+    result.has(callee) == (is_called_in(@releases, callee) or is_called_in(@avoided, callee))
+  }
+
   of_avoided = @avoided.flat_map(release => release.calls.map(call => call.service))
   Set.of(@callees() + of_avoided).keys().sorted()
 }

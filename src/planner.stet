@@ -8,7 +8,7 @@ import ./dead_ends { DeadEnd }
 import ./deadlocks { Deadlock }
 import ./fleets { BadCall, Fleet, Pin, Upgrade }
 import ./obstacles { Obstacle, names_obstacles }
-import ./safety { current_state, is_safe, names_unsupported, target_state }
+import ./safety { current_state, is_safe, names_unsupported, runs_none_avoided, target_state }
 import ./search
 import ./stops
 
@@ -27,6 +27,11 @@ pub fn plan(fleet: Fleet) -> Verdict {
   claim if result is :stuck(_, proposal) { honors(fleet, proposal) }
   claim if result is not :safe(_) {
     every order: List<Upgrade> { not is_safe(fleet, order) }
+  }
+
+  claim if result is :safe(order) { runs_none_avoided(fleet, fleet, order) }
+  claim if result is :stuck(_, proposal) {
+    runs_none_avoided(fleet, proposal.fleet, proposal.order)
   }
 
   // Every call that's unsupported at either end is named, whatever the verdict, and no other is.
@@ -59,6 +64,7 @@ pub fn plan(fleet: Fleet) -> Verdict {
     :found(found) => {
       order = stops.without_needless(table, found)
       if not safety.check_order(fleet, order) { panic("the order that was found isn't safe") }
+      if not safety.check_avoided(fleet, fleet) { panic("an avoided release wasn't left out") }
       :safe(order)
     }
     :impossible(_) => {
@@ -67,6 +73,7 @@ pub fn plan(fleet: Fleet) -> Verdict {
       proposal = bridges.propose(fleet, choice.sites)
       if not amendments.check(fleet, proposal) { panic("the fleet wasn't amended as advised") }
       if not safety.check_order(proposal.fleet, proposal.order) { panic("the bridges don't work") }
+      if not safety.check_avoided(fleet, proposal.fleet) { panic("an avoided release is advised") }
       proof amendments.does_no_harm(fleet, proposal)
       :stuck(choice.deadlocks, proposal)
     }

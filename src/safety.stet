@@ -178,6 +178,32 @@ pub fn check_order(fleet: Fleet, order: [Upgrade]) -> Bool {
   every service in 0..state.size { state[service] == fleet.target(service) }
 }
 
+// Rule 11 of NOTES.md. The order is for `planned`, which is the fleet with any bridges. Releases
+// are compared by number, since that's all that the user is told.
+pub spec fn runs_none_avoided(fleet: Fleet, planned: Fleet, order: [Upgrade]) -> Bool {
+  every service, listed in fleet.services {
+    every avoided in listed.avoided {
+      every done in 0..order.size + 1 {
+        every release: Int {
+          if is_live(order, done, service, release) and is_listed(planned, service, release) {
+            planned.services[service].releases[release].version.rank != avoided.version.rank
+          }
+        }
+      }
+    }
+  }
+}
+
+pub fn check_avoided(fleet: Fleet, planned: Fleet) -> Bool {
+  claim if result {
+    every order: List<Upgrade> { runs_none_avoided(fleet, planned, order) }
+  }
+
+  every service, listed in fleet.services {
+    not planned.services[service].releases.any(release => listed.avoids(release.version))
+  }
+}
+
 pub spec fn current_state(fleet: Fleet) -> [Int] { fleet.services.map(_ => 0) }
 
 pub spec fn target_state(fleet: Fleet) -> [Int] {

@@ -1,4 +1,5 @@
 import random
+import ./avoidance
 import ./fleet_file
 import ./model
 
@@ -52,4 +53,11 @@ test "the check agrees with the model on shuffled orders" {
   }
 
   expect 400 < safe_count < 1600
+}
+
+test "a plan may not have an avoided number in that service, however it's spelled" {
+  start = "service a from 1 to 2\nrelease 1\nrelease 2\n"
+  fleet = avoidance.without(fleet_file.parse(start + "release 1.5"), ["a@1.5"])
+  expect check_avoided(fleet, fleet_file.parse(start + "release 1.5.1"))
+  expect not check_avoided(fleet, fleet_file.parse(start + "release 1.5.0"))
 }

@@ -30,7 +30,14 @@ pub proof fn ranks_compare_by_number(a: Version, b: Version) {
 }
 
 // The text is these numbers in decimal, joined by dots. Either may have more zeros at its end.
-spec fn spells(text: [u8], numbers: [Int]) -> Bool { is_same(numbers, numbers_in(text)) }
+pub spec fn spells(text: [u8], numbers: [Int]) -> Bool { is_same(numbers, numbers_in(text)) }
+
+pub proof fn spells_only(text: [u8], version: Version) {
+  require spells(text, version.rank)
+  claim every other: Version { spells(text, other.rank) == (other.rank == version.rank) } by {
+    ranks_compare_by_number(other, version)
+  }
+}
 
 spec fn numbers_in(text: [u8]) -> [Int] { text.parts('.').map(part => value_of_digits(part, 10)) }
 
@@ -249,6 +256,9 @@ pub fn just_after(low: Version, high: Version) -> Version {
 }
 
 fn free_after(low: Version, high: Version, taken: [Version]) -> Version {
+  require low.rank < high.rank
+  claim low.rank < result.rank < high.rank and not result.is_among(taken)
+
   var version = just_after(low, high)
   while version.is_among(taken) { version = just_after(version, high) }
   version
@@ -264,6 +274,7 @@ pub fn best_between(
 ) -> Version {
   require low.rank < high.rank
   claim low.rank < result.rank < high.rank
+  claim not result.is_among(taken)
 
   // A range can only begin or cease to admit versions at one of its bounds, or just after it.
   var points: List<Version> = [low, high]
@@ -285,6 +296,7 @@ pub fn best_between(
   var candidates: List<Version> = [free_after(low, high, taken)]
   for at in 0..points.size - 1 {
     invariant every candidate in candidates { low.rank < candidate.rank < high.rank }
+    invariant every candidate in candidates { not candidate.is_among(taken) }
     invariant at == 0 or low.rank < points[at].rank
 
     if at > 0 and not points[at].is_among(taken) { candidates.push(points[at]) }
