@@ -49,8 +49,6 @@ pub fn without(take fleet: Fleet, values: [Text]) -> Fleet {
   claim if values.is_empty() { succeeds and result == old fleet }
 
   for done, value in values {
-    invariant done > 0 or fleet == old fleet
-    invariant fleet.services.size == (old fleet).services.size
     invariant every at, was in (old fleet).services {
       is_without(was, fleet.services[at], values[..done])
     }

@@ -34,9 +34,7 @@ pub spec fn spells(text: [u8], numbers: [Int]) -> Bool { is_same(numbers, number
 
 pub proof fn spells_only(text: [u8], version: Version) {
   require spells(text, version.rank)
-  claim every other: Version { spells(text, other.rank) == (other.rank == version.rank) } by {
-    ranks_compare_by_number(other, version)
-  }
+  claim every other: Version { spells(text, other.rank) == (other.rank == version.rank) }
 }
 
 spec fn numbers_in(text: [u8]) -> [Int] { text.parts('.').map(part => value_of_digits(part, 10)) }
