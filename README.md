@@ -6,6 +6,7 @@ cycles, and says what bridge releases would have to support.
 
     stet build -o tmp/rollout
     tmp/rollout FILE    # or - for standard input
+    tmp/rollout --avoid api@2.5 FILE
 
 It exits with 0 for a safe order, 1 if there's none, 2 for bad input, and 3 if output was lost.
 
@@ -93,6 +94,27 @@ finished blocks a required release, the waits may form no cycle, and the report 
 
     Blocked: api waits for db, which is at its target
 
+## Avoiding a release
+
+To plan around a broken release without editing the file, name it on the command line:
+
+    tmp/rollout --avoid api@2.5 examples/shop.rollout
+
+You get the answer and exit code that you'd get if it weren't listed. Repeat the option to avoid
+several. Naming one twice, or one below the current release or above the target, changes nothing.
+
+A value is refused, with exit code 2, if it isn't `SERVICE@VERSION`, if the file doesn't list that
+service or release, or if it names the current release or the target. **So is one that names a
+required release,** since no order may skip it. The first such value is reported. The whole file is
+still checked, avoided releases included, and a mistake in it is reported ahead of any value.
+
+Your file still lists the avoided releases, so advice allows for them in two ways:
+
+- A bridge never gets an avoided release's number. If it would have been 2.3.1, and that's avoided,
+  it gets another, such as 2.3.2. The order stays as it was, and a caller that doesn't admit the new
+  number is told to widen its range, even if another order would have spared it that.
+- A bridge has a `none` line for a service that only avoided releases call.
+
 ## What's proved, and what's tested
 
 These are proved for every input:
@@ -107,6 +129,9 @@ These are proved for every input:
   exactly those that do. No order or advice is given while there are any.
 - A number that's chosen between two versions is strictly between them. Widening a range for a
   version adds just that one.
+- If the `--avoid` values are accepted, just the releases that they name are taken out. Every
+  service keeps its current release, its target and its required releases. With no values, nothing
+  changes. Elsewhere in this section, a plan's releases are those that are left.
 
 The search isn't proved. Its answer is checked on every run, and the program panics sooner than
 print one that fails. Those checks are proved to guarantee that:
@@ -114,7 +139,10 @@ print one that fails. Those checks are proved to guarantee that:
 - An order moves one service at a time, forward through its list of releases, until all are at the
   last. No live release ever calls one that it doesn't support, even during an upgrade.
 - An order, with bridges or without, has an upgrade to each of your required releases.
-- When the answer is that there's no safe order, no order that runs every required release is safe.
+- An order, with bridges or without, never has a service at the number of a release that was taken
+  out of its rollout by `--avoid`.
+- When the answer is that there's no safe order, no order that runs every required release, and no
+  avoided one, is safe.
 - The order that comes with bridges is safe for your fleet with just the advised changes. It keeps
   every service, release, mark, call and target. A bridge is numbered between two of your releases,
   calls every service that they do, and has no mark. A stretch has at most one, and a service's
@@ -139,8 +167,12 @@ against a separate reader and a brute-force model:
 - That of two services, where only one calls the other, the caller gets the bridges if that works.
 - That no bridge could be left out, that each is asked to support just what's live beside it, and
   that no other number would suit more of its callers.
-- That no version that the advice adds to a range could be left out while the rest stays as it is.
+- That no version that the advice adds to a range could be left out while the rest stays as it is,
+  unless a bridge's usual number was avoided.
 - That no stop could be skipped while the other upgrades stay as they are.
+- That avoiding releases gives the same report as deleting them, unless that report's bridges would
+  put a mistake in your file. That no order runs an avoided release from outside the rollout.
+- Which `--avoid` values are accepted, and which refusal is reported, on fixed cases.
 - The exit codes, on fixed cases. Those for 3 are a closed pipe and a full disk.
 
 ## Speed
@@ -172,6 +204,9 @@ These have 200 services with up to ten releases, of which a quarter are required
 Required releases make the hard cases below harder. Stuck fleets of that size with narrow ranges on
 three to five random neighbors, in which newer releases often drop newer neighbors, took 40 seconds,
 or were stopped after 100.
+
+With `--avoid`, a plan takes about as long as it would with those releases deleted. Avoiding 8,000
+releases of 1,000 services adds about a tenth of a second.
 
 The search never gives up, and its worst case is exponential. That shows when many ranges have
 holes, or newer releases drop support for newer neighbors. 300 services with a hole in up to a fifth
