@@ -121,8 +121,8 @@ These are proved for every input:
 
 - A version or a range that's accepted means what the table above says. Versions compare number by
   number.
-- If any of a service's releases, as they were read, leave out a call that another in its rollout
-  makes, the earliest in the file is found, with a call that it lacks. No other release is.
+- If a release leaves out a call that another in its service's rollout makes, that's found. The
+  release that's blamed really lacks the call, and is that service's first such one in the file.
 - The calls found unsupported among the current versions, and among the targets, are exactly the
   unsupported ones. No order is given while there are any.
 - If both ends are supported, the calls found to keep a required release from ever running are
@@ -131,7 +131,7 @@ These are proved for every input:
   version adds just that one.
 - If the `--avoid` values are accepted, just the releases that they name are taken out. Every
   service keeps its current release, its target and its required releases. With no values, nothing
-  changes. Elsewhere in this section, a plan's releases are those that are left.
+  changes. The rules about orders and bridges apply to the releases that are left.
 
 The search isn't proved. Its answer is checked on every run, and the program panics sooner than
 print one that fails. Those checks are proved to guarantee that:
@@ -139,10 +139,9 @@ print one that fails. Those checks are proved to guarantee that:
 - An order moves one service at a time, forward through its list of releases, until all are at the
   last. No live release ever calls one that it doesn't support, even during an upgrade.
 - An order, with bridges or without, has an upgrade to each of your required releases.
-- An order, with bridges or without, never has a service at the number of a release that was taken
-  out of its rollout by `--avoid`.
-- When the answer is that there's no safe order, no order that runs every required release, and no
-  avoided one, is safe.
+- An order never runs a release that `--avoid` took out, or a bridge with that release's number.
+- If you're told that there's no safe order, there's none that runs every required release and no
+  avoided one. Orders that take a service backward or past its target aren't considered.
 - The order that comes with bridges is safe for your fleet with just the advised changes. It keeps
   every service, release, mark, call and target. A bridge is numbered between two of your releases,
   calls every service that they do, and has no mark. A stretch has at most one, and a service's
@@ -164,14 +163,16 @@ against a separate reader and a brute-force model:
 - That the search ends, with an answer that passes its checks.
 - That the services shown as stuck are, and that each has a part in it. That a group is shown once,
   with a real cycle, or with a `Blocked:` line if its waits form none.
-- That of two services, where only one calls the other, the caller gets the bridges if that works.
+- That of two services, where only one calls the other and neither calls itself, the caller gets
+  the bridges if that works. In other fleets, a bridge isn't always in the best place (REVIEWS.md).
 - That no bridge could be left out, that each is asked to support just what's live beside it, and
   that no other number would suit more of its callers.
 - That no version that the advice adds to a range could be left out while the rest stays as it is,
   unless a bridge's usual number was avoided.
 - That no stop could be skipped while the other upgrades stay as they are.
-- That avoiding releases gives the same report as deleting them, unless that report's bridges would
-  put a mistake in your file. That no order runs an avoided release from outside the rollout.
+- That avoiding releases leaves the others in order, and gives the same report as deleting them,
+  apart from the two differences in bridges above. That no order runs an avoided release from
+  outside the rollout.
 - Which `--avoid` values are accepted, and which refusal is reported, on fixed cases.
 - The exit codes, on fixed cases. Those for 3 are a closed pipe and a full disk.
 
