@@ -244,6 +244,123 @@ test "a bridge says 'none' for a service that only a later release calls" with s
     """)
 }
 
+test "a caller makes an extra stop sooner than have today's range widened" with scenarios {
+  input = """
+    service db from 14 to 16
+      release 14
+      release 16
+    service api from 1 to 4
+      release 1
+        calls db 14.x
+      release 2
+        calls db >=14
+      release 3 required
+        calls db 15.x
+      release 4
+        calls db >=15
+    """
+  expect_report(input, 1, """
+    No safe order exists among the listed releases.
+
+    Blocked: api waits for db, which is at its target
+      Upgrades come to a stop at db 16, api 2:
+        api can't go to 3, because api 3 needs db 15.x, not 16
+
+    Bridge release needed: db 15.0 (between 14 and 16)
+      It has to serve api 2, api 3, api 4.
+      List it in the file as:
+        release 15.0
+
+    Once that bridge exists, this order is safe:
+      1.  api  1 -> 2      (intermediate stop)
+      2.  db   14 -> 15.0  (bridge)
+      3.  api  2 -> 3      (required stop)
+      4.  api  3 -> 4
+      5.  db   15.0 -> 16
+    """)
+}
+
+test "a caller makes an extra stop sooner than have its target's range widened" with scenarios {
+  input = """
+    service db from 1 to 3
+      release 1
+        calls db *
+      release 3
+        calls db >=2
+    service api from 1 to 3
+      release 1
+        calls db <3
+      release 2
+        calls db >=2
+      release 3
+        calls db >=3
+    """
+  expect_report(input, 1, """
+    No safe order exists among the listed releases.
+
+    Cycle: db -> db (it waits for its own copies)
+      Upgrades come to a stop at db 1:
+        db can't go to 3, because db 3 needs db >=2, not 1
+
+    Bridge release needed: db 2 (between 1 and 3)
+      It has to be able to call db 1, db 3.
+      It has to serve db 1, db 3, api 1, api 2.
+      List it in the file as:
+        release 2
+          calls db 1 || 2 || 3
+
+    Once that bridge exists, this order is safe:
+      1.  db   1 -> 2  (bridge)
+      2.  api  1 -> 2  (intermediate stop)
+      3.  db   2 -> 3
+      4.  api  2 -> 3
+    """)
+}
+
+test "a bridge calls another version sooner than have its caller's range widened" with scenarios {
+  input = """
+    service api from 1 to 3
+      release 1
+        calls db 1
+      release 2
+        calls db 2
+      release 3
+        calls db 1 || 2
+    service web from 1 to 2
+      release 1
+        calls api <=2
+      release 2
+        calls api >=2
+    service db from 1 to 2
+      release 1
+      release 2
+    """
+  expect_report(input, 1, """
+    No safe order exists among the listed releases.
+
+    Cycle: api -> db -> api (each waits for the next)
+      Upgrades come to a stop at api 1, web 1, db 1:
+        api can't go to 2, because api 2 needs db 2, not 1
+        api can't go to 3, because web 1 needs api <=2, not 3
+        web can't go to 2, because web 2 needs api >=2, not 1
+        db can't go to 2, because api 1 needs db 1, not 2
+
+    Bridge release needed: api 1.0.1 (between 1 and 2)
+      It has to be able to call db 1, db 2.
+      It has to serve web 1.
+      List it in the file as:
+        release 1.0.1
+          calls db 1 || 2
+
+    Once that bridge exists, this order is safe:
+      1.  api  1 -> 1.0.1  (bridge)
+      2.  db   1 -> 2
+      3.  api  1.0.1 -> 2  (intermediate stop)
+      4.  web  1 -> 2
+      5.  api  2 -> 3
+    """)
+}
+
 test "names the calls that are unsupported at either end" with scenarios {
   input = """
     service web from 1 to 2
@@ -500,6 +617,51 @@ test "--avoid gives the usual advice if no order is left" with scenarios {
     expect run_avoiding("api@2.5 api@2.6") == CommandResult { exit_code: 1, stdout }
     expect run_avoiding("api@2.3.1 api@2.6", two_ways.replace("2.5", "2.3.1"))
       == CommandResult { exit_code: 1, stdout: stdout.replace("2.3.1", "2.3.2") }
+  })
+}
+
+test "the order changes to spare a widening for a renumbered bridge" with scenarios {
+  input = """
+    service api from 1 to 2
+      release 1
+        calls db 1
+      release 1.0.1
+        calls db 1 || 2
+      release 2
+        calls db 2
+    service db from 1 to 2
+      release 1
+      release 2
+    service web from 1 to 2
+      release 1
+        calls api >=1 <3
+      release 2
+        calls api 1 || 1.0.1 || 2
+    """
+  stdout = """
+    No safe order exists among the listed releases.
+
+    Cycle: api -> db -> api (each waits for the next)
+      Upgrades come to a stop at api 1, db 1:
+        api can't go to 2, because api 2 needs db 2, not 1
+        db can't go to 2, because api 1 needs db 1, not 2
+
+    Bridge release needed: api 1.0.2 (between 1 and 2)
+      It has to be able to call db 1, db 2.
+      It has to serve web 1.
+      List it in the file as:
+        release 1.0.2
+          calls db 1 || 2
+
+    Once that bridge exists, this order is safe:
+      1.  api  1 -> 1.0.2  (bridge)
+      2.  db   1 -> 2
+      3.  api  1.0.2 -> 2
+      4.  web  1 -> 2
+
+    """
+  with_tool(() => {
+    expect run_avoiding("api@1.0.1", input) == CommandResult { exit_code: 1, stdout }
   })
 }
 

@@ -184,6 +184,19 @@ test "a service whose old and new copies can't mix waits for itself" {
       """
 }
 
+test "a bridge calls another of its own service's releases sooner than have one widened" {
+  file = """
+    service db from 1 to 3
+      release 1
+        calls db 1.x
+      release 2
+        calls db *
+      release 3
+        calls db >=2
+    """
+  expect report_for(file).contains("release 1.0.1\n      calls db 1 || 1.0.1 || 2\n\nOnce ")
+}
+
 // Only the release above the target calls ldap, and no release calls mail.
 test "a bridge's 'none' lines are for what its rollout calls, in the order of the services" {
   file = """
