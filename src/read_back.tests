@@ -47,7 +47,27 @@ pub fn expect_true(file: Str, report: Str, avoided: [Label] = []) -> ignorable A
     expect not without.world().has_safe_order()
   }
 
+  expect_widenings_needed(listing, amended, bridges)
   :stuck
+}
+
+// Even if the bridges could call anything, no order does without a version that a range gains.
+fn expect_widenings_needed(unedited: Listing, take amended: Listing, bridges: [Label]) {
+  for bridge in bridges { amended.release(bridge).calls.clear() }
+  for entry in unedited.services {
+    for release in entry.releases {
+      caller = Label { service: entry.name, version: release.version }
+      for callee, range in release.calls {
+        gained = amended.release(caller).calls[callee].trim_prefix(range).split_text(" || ").list()
+        for version in gained[1..] {
+          var less = copy amended
+          less.release(caller).calls[callee] =
+            range + gained.filter(other => other != version).join(" || ")
+          expect not less.world().has_safe_order()
+        }
+      }
+    }
+  }
 }
 
 fn complaint_list(which: Str, complaints: [Text]) -> Text {
