@@ -1,14 +1,7 @@
 # Notes
 
 ## Open questions about the spec
-`--avoid` is meant to give the answer that I'd get if the release weren't listed. In three cases
-that would break a rule below, so the rule wins. Are these the answers that the owner wants?
-- **The release is required.** Leaving it out would skip it (rule 9), so the value is refused, as
-  the current release and the target are. To plan without it, take its mark off in the file.
-- **A bridge would get an avoided release's number.** The order would name that release (rule 11),
-  and the edited file would list it twice (rule 5). So the bridge gets another number.
-- **Only avoided releases call some service.** The file still lists them, and would be refused if a
-  bridge said nothing of that call (rule 5). So the bridge keeps its `none` line for it.
+None.
 
 ## Rules that must always hold
 1. If I follow the order, no live version ever calls a version that it doesn't support, even while
@@ -29,6 +22,8 @@ that would break a rule below, so the rule wins. Are these the answers that the 
    running it. A required release is a marked one that's strictly between current and target.
 10. I'm never shown a cycle that isn't one.
 11. No order that I'm given, with bridges or without, runs a release that I said to avoid.
+12. I'm not told to add a version to a listed release's range if the same bridges, whatever they
+    then call, and the other widenings allow a safe order without it.
 
 ## Other rules
 - An order never moves a service backward or past its target, and a target below the current version
@@ -68,9 +63,9 @@ that would break a rule below, so the rule wins. Are these the answers that the 
   already admit another number. It's taken to call every service that either of those two calls.
 - The next patch after 1.4 is 1.4.1, and after 1.4.1.7 it's 1.4.1.8. If that isn't below the next
   release, the bridge gets more numbers, as in 1.4.0.1.
-- A bridge's place and the order are chosen as if avoided releases weren't listed. So is its number,
-  unless that's an avoided one. It then gets the next patch that isn't avoided, unless more of its
-  callers admit another such number, and ranges are widened for the number that it gets.
+- A bridge's place is chosen as if avoided releases weren't listed. So is the rest of the advice,
+  unless a bridge would get an avoided number. It then gets the next patch that isn't avoided, unless
+  more of its callers admit another such number, and the order and ranges are those for that number.
 - If a required release needs a version that its callee doesn't list, the callee's bridge goes
   between the releases where that version belongs, if its range admits one there.
 - If one range is widened for several bridges, each bridge's advice adds its own number to the range

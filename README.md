@@ -38,9 +38,10 @@ It exits with 0 for a safe order, 1 if there's none, 2 for bad input, and 3 if o
       3.  orders   1.4.1 -> 2.0.0
       4.  web      7.0 -> 7.1
 
-If a caller's range doesn't admit the bridge, the advice says how to widen it. Do that only once the
-bridge really serves that caller. A range that's widened for several bridges gains them one at a
-time, so follow the advice from the top.
+If a caller's range doesn't admit the bridge, the advice prefers another order, an extra stop, or
+wider ranges on a bridge. If none of those is enough, it says how to widen the caller's range. Do
+that only once the bridge really serves that caller. A range that's widened for several bridges
+gains them one at a time, so follow the advice from the top.
 
 ## The file
 
@@ -111,8 +112,8 @@ still checked, avoided releases included, and a mistake in it is reported ahead 
 Your file still lists the avoided releases, so advice allows for them in two ways:
 
 - A bridge never gets an avoided release's number. If it would have been 2.3.1, and that's avoided,
-  it gets another, such as 2.3.2. The order stays as it was, and a caller that doesn't admit the new
-  number is told to widen its range, even if another order would have spared it that.
+  it gets another, such as 2.3.2. The order may then change, to spare a caller that doesn't admit
+  the new number from widening its range.
 - A bridge has a `none` line for a service that only avoided releases call.
 
 ## What's proved, and what's tested
@@ -167,8 +168,8 @@ against a separate reader and a brute-force model:
   the bridges if that works. In other fleets, a bridge isn't always in the best place (REVIEWS.md).
 - That no bridge could be left out, that each is asked to support just what's live beside it, and
   that no other number would suit more of its callers.
-- That no version that the advice adds to a range could be left out while the rest stays as it is,
-  unless a bridge's usual number was avoided.
+- That no version that's added to a listed release's range could be left out, given the same bridges
+  and the other widenings, whatever the bridges then call.
 - That no stop could be skipped while the other upgrades stay as they are.
 - That avoiding releases leaves the others in order, and gives the same report as deleting them,
   apart from the two differences in bridges above. That no order runs an avoided release from

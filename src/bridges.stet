@@ -1,8 +1,7 @@
 // Works out what each bridge release has to support.
-import ./clashes { Clashes }
-import ./demands { least_demanding_order, live_with }
+import ./demands { Trimmer, live_with }
 import ./fleets { Call, Fleet, Pin, Release, Upgrade }
-import ./versions
+import ./versions { Version }
 
 // A caller's range, once it admits a bridge and any earlier one that it was widened for.
 pub data Widening { caller: Pin, call: Call }
@@ -21,7 +20,18 @@ pub data Proposal { fleet: Fleet, bridges: List<Bridge>, order: List<Upgrade> }
 
 // Adds a bridge after each site. A service's sites come oldest first, one to a stretch. There must
 // be a safe order if the bridges work with everything, and none if any of them is left out.
-pub fn propose(take fleet: Fleet, sites: [Pin]) -> Proposal {
+pub fn propose(fleet: Fleet, sites: [Pin]) -> Proposal {
+  var draft = Draft(fleet, sites)
+
+  // Only now do avoided numbers count, so advice that has none is as if they weren't listed.
+  draft.settle(avoiding: true)
+  draft.proposal()
+}
+
+// The fleet with bridges that have their numbers, but not yet their ranges.
+type Draft { fleet: Fleet, sites: List<Pin>, trimmer: Trimmer }
+
+fn Draft.new(take fleet: Fleet, take sites: List<Pin>) -> Draft {
   var pins = List<Pin>()
   for site in sites {
     pins.push(
@@ -29,17 +39,54 @@ pub fn propose(take fleet: Fleet, sites: [Pin]) -> Proposal {
     )
   }
 
-  order = least_demanding_order(Clashes(fleet), pins)
+  trimmer = Trimmer(fleet, pins)
+  var draft = Draft { fleet, sites, trimmer }
+  draft.renumber(avoiding: false)
+  draft.trimmer.trim(draft.fleet)
+  draft.settle(avoiding: false)
+  draft
+}
 
-  // Bridges may call each other, so all get their numbers before any gets its ranges.
-  for pin in pins {
-    choose_version(edit fleet, pin, live_with(fleet, order, pin), pins)
+// The best numbers depend on the order, and the best order on the numbers. This ends because the
+// order only changes to ask for less, and no change of a free number adds to the widenings.
+fn Draft.settle(edit self, avoiding: Bool) {
+  while @renumber(avoiding) { @trimmer.trim(@fleet) }
+}
+
+// Gives each bridge the number that suits the order best, and returns whether any has changed.
+fn Draft.renumber(edit self, avoiding: Bool) -> ignorable Bool {
+  var has_changed = false
+  for bridge in @trimmer.bridges {
+    version = @best_version(bridge, avoiding)
+    if version.rank != @fleet.release(bridge).version.rank { has_changed = true }
+    @fleet.release(bridge).version = version
   }
 
+  has_changed
+}
+
+fn Draft.best_version(self, bridge: Pin, avoiding: Bool) -> Version {
+  ranges = live_with(@fleet, @trimmer.order, bridge)
+    .filter(pin => not @trimmer.bridges.has(pin))
+    .filter_map(pin => @fleet.release(pin).call_to(bridge.service)?.range)
+  (low, high) = (@fleet.release(bridge.shifted(-1)), @fleet.release(bridge.shifted(1)))
+  avoided = @fleet.services[bridge.service].avoided.map(release => release.version)
+
+  // Leaving the avoided numbers out from the start could change which of the others wins a tie.
+  usual = versions.best_between(low.version, high.version, ranges)
+  if avoiding and usual.is_among(avoided) {
+    versions.best_between(low.version, high.version, ranges, avoided)
+  } else {
+    usual
+  }
+}
+
+fn Draft.proposal(self) -> Proposal {
+  (pins, order) = (@trimmer.bridges, @trimmer.order)
+  var fleet = copy @fleet, bridges = List<Bridge>()
   for pin in pins { set_calls(edit fleet, pin, live_with(fleet, order, pin)) }
-  var bridges = List<Bridge>()
   for at, pin in pins {
-    bridges.push(admit(edit fleet, sites[at], pin, live_with(fleet, order, pin)))
+    bridges.push(admit(edit fleet, @sites[at], pin, live_with(fleet, order, pin)))
   }
 
   Proposal { fleet, bridges, order }
@@ -57,27 +104,8 @@ fn insert_draft(edit fleet: Fleet, site: Pin) -> Pin {
   site.shifted(1)
 }
 
-fn choose_version(edit fleet: Fleet, bridge: Pin, live: [Pin], bridges: [Pin]) {
-  ranges = live
-    .filter(pin => not bridges.has(pin))
-    .filter_map(pin => fleet.release(pin).call_to(bridge.service)?.range)
-  (low, high) = (fleet.release(bridge.shifted(-1)), fleet.release(bridge.shifted(1)))
-  avoided = fleet.services[bridge.service].avoided.map(release => release.version)
-
-  // Leaving the avoided numbers out from the start could change which of the others wins a tie.
-  usual = versions.best_between(low.version, high.version, ranges)
-  fleet.release(bridge).version = if usual.is_among(avoided) {
-    versions.best_between(low.version, high.version, ranges, avoided)
-  } else {
-    usual
-  }
-}
-
-// A bridge does the work of the releases on both sides of it, so it calls whatever either does.
 fn set_calls(edit fleet: Fleet, bridge: Pin, live: [Pin]) {
-  callees =
-    [-1, 1].flat_map(side => fleet.release(bridge.shifted(side)).calls.map(call => call.service))
-  fleet.release(bridge).calls = Set.of(callees).map(service => {
+  fleet.release(bridge).calls = fleet.callees_around(bridge).map(service => {
     needed = live.filter(pin => pin.service == service).map(pin => fleet.release(pin).version)
     Call { service, range: versions.range_of(needed) }
   })

@@ -1,5 +1,6 @@
 import ./avoidance
 import ./bridge_sites
+import ./clashes { Clashes }
 import ./fleet_file
 import ./model
 import ./safety

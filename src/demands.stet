@@ -5,31 +5,91 @@ import ./fleets { Fleet, Pin, Upgrade }
 import ./search { Outcome }
 import ./stops
 
-// A bridge has to work with a release that its draft clashes with.
+// A bridge has to work with another release, which takes a wider range in one of the two.
 data Demand { bridge: Pin, other: Pin }
 
-// Starts with bridges that meet every demand, and drops each demand that an order can do without.
-pub fn least_demanding_order(take clashes: Clashes, bridges: [Pin]) -> List<Upgrade> {
-  demands = bridges
-    .flat_map(bridge => clashes.all_with(bridge).map(other => Demand { bridge, other }))
-    .sorted_by(demand => -difficulty(clashes, demand))
-  for demand in demands { clashes.remove(demand.bridge, demand.other) }
+fn Demand.arises_in(self, order: [Upgrade]) -> Bool {
+  overlaps(lifetime(order, @bridge), lifetime(order, @other))
+}
 
-  var known = List<DeadEnd>()
-  :found(first) =
+// An order for a fleet with bridges, which is changed wherever that does away with a demand. No
+// order may be able to do without any of the bridges.
+pub type Trimmer {
+  pub readonly bridges: List<Pin>,
+  pub readonly order: List<Upgrade>,
+  // Demands between the same two services tend to be needed because of the same few services.
+  suspects_by_pair: Map<(Int, Int), List<Int>> = Map(),
+}
+
+// Each bridge is a draft, with the ranges of the release before it. The first order keeps as close
+// to those as it can.
+pub fn Trimmer.new(fleet: Fleet, take bridges: List<Pin>) -> Trimmer {
+  var clashes = Clashes(fleet), known = List<DeadEnd>()
+  demands = hardest_first(clashes, clashes_of(clashes, bridges))
+  for demand in demands { clashes.remove(demand.bridge, demand.other) }
+  :found(order) =
     order_for_all(clashes, [], edit known) else panic("the sites break every deadlock")
 
-  // Demands between the same two services tend to be needed because of the same few services.
-  var order = first, suspects_by_pair = Map<(Int, Int), List<Int>>()
+  var trimmer = Trimmer { bridges, order }
+  trimmer.drop_needless(edit clashes, demands, edit known)
+  trimmer.order = stops.without_needless(clashes, trimmer.order)
+  trimmer
+}
+
+// Does away with each widening that it can, for the numbers that the bridges have in this fleet,
+// and whatever they then have to call. It never adds one.
+pub fn Trimmer.trim(edit self, take fleet: Fleet) {
+  for bridge in @bridges { fleet.release(bridge).calls.clear() }
+  var clashes = Clashes(fleet), known = List<DeadEnd>()
+  widenings =
+    hardest_first(clashes, clashes_of(clashes, @bridges).filter(demand => demand.arises_in(@order)))
+  for demand in widenings { clashes.remove(demand.bridge, demand.other) }
+
+  before = copy @order
+  @drop_needless(edit clashes, widenings, edit known)
+  if @order == before { return }
+
+  // The new order took no care over what the bridges call.
+  settled = Set.of(widenings + clashes_of(clashes, @bridges))
+  calls = possible_calls(fleet, @bridges).filter(demand => not settled.has(demand))
+  @drop_needless(edit clashes, hardest_first(clashes, calls), edit known)
+  @order = stops.without_needless(clashes, @order)
+}
+
+fn clashes_of(clashes: Clashes, bridges: [Pin]) -> List<Demand> {
+  bridges.flat_map(bridge => clashes.all_with(bridge).map(other => Demand { bridge, other }))
+}
+
+fn possible_calls(fleet: Fleet, bridges: [Pin]) -> List<Demand> {
+  bridges.flat_map(bridge => {
+    fleet.callees_around(bridge)
+      .flat_map(callee => fleet.pins(callee))
+      .filter(other => other != bridge)
+      .map(other => Demand { bridge, other })
+  })
+}
+
+fn hardest_first(clashes: Clashes, demands: [Demand]) -> List<Demand> {
+  demands.sorted_by(demand => -difficulty(clashes, demand))
+}
+
+// Makes a clash of each demand in turn, unless that leaves no order. More clashes can't bring an
+// order back, so those that are left are all needed.
+fn Trimmer.drop_needless(
+  edit self,
+  edit clashes: Clashes,
+  demands: [Demand],
+  edit known: List<DeadEnd>,
+) {
   for demand in demands {
     clashes.add(demand.bridge, demand.other)
-    if not overlaps(lifetime(order, demand.bridge), lifetime(order, demand.other)) { continue }
+    if not demand.arises_in(@order) { continue }
 
     pair = (demand.bridge.service, demand.other.service)
-    edit suspects = suspects_by_pair.get_or_insert(pair, Set.of([pair.0, pair.1]).keys())
+    edit suspects = @suspects_by_pair.get_or_insert(pair, Set.of([pair.0, pair.1]).keys())
     known_before = known.size
     match order_for_all(clashes, suspects, edit known) {
-      :found(without) => order = without
+      :found(without) => @order = without
       :impossible(end) => {
         suspects = end.services()
         clashes.remove(demand.bridge, demand.other)
@@ -38,8 +98,6 @@ pub fn least_demanding_order(take clashes: Clashes, bridges: [Pin]) -> List<Upgr
       }
     }
   }
-
-  stops.without_needless(clashes, order)
 }
 
 // A dead end may have relied on the demand's clash if it has both of its services. Of the others,
@@ -72,13 +130,13 @@ fn order_for_all(clashes: Clashes, suspects: [Int], edit known: List<DeadEnd>) -
   search.find_order(clashes, clashes.services(), edit known)
 }
 
-// How hard a demand is: the distance from the bridge to the nearest release that meets it. One that
-// no release meets is the hardest.
+// How hard a demand is: the distance from the bridge to the nearest other release that meets it.
+// One that no release meets is the hardest.
 fn difficulty(clashes: Clashes, demand: Demand) -> Int {
   Pin { service, release: bridge } = demand.bridge
   var nearest = Int.max_value()
   for release in 0..=clashes.target(service) {
-    if not clashes.has(Pin { service, release }, demand.other) {
+    if release != bridge and not clashes.has(Pin { service, release }, demand.other) {
       nearest = min(nearest, (release - bridge).abs())
     }
   }

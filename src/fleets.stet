@@ -40,6 +40,12 @@ pub fn Fleet.pins(self, service: Int) -> List<Pin> {
   List.filled_by(@services[service].releases.size, release => Pin { service, release })
 }
 
+// A bridge does the work of the releases on both sides of it, so it calls whatever either does.
+pub fn Fleet.callees_around(self, bridge: Pin) -> List<Int> {
+  calls = [-1, 1].flat_map(side => @release(bridge.shifted(side)).calls.map(call => call.service))
+  Set.of(calls).keys()
+}
+
 // The services that any of its releases calls, in the file's order.
 pub fn Service.callees(self) -> List<Int> {
   claim every callee: Int {
