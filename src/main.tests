@@ -361,6 +361,51 @@ test "a bridge calls another version sooner than have its caller's range widened
     """)
 }
 
+test "a service is upgraded first if that spares a bridge from calling its old versions"
+    with scenarios {
+  input = """
+    service api from 1 to 2
+      release 1
+        calls db 1.x
+        calls cache none
+      release 2
+        calls db 2.x
+        calls cache 7.x
+    service db from 1 to 2
+      release 1
+      release 2
+    service cache from 5 to 7
+      release 5
+        calls cache <7
+      release 6
+        calls cache *
+      release 7
+        calls cache >=6
+    """
+  expect_report(input, 1, """
+    No safe order exists among the listed releases.
+
+    Cycle: api -> db -> api (each waits for the next)
+      Upgrades come to a stop at api 1, db 1:
+        api can't go to 2, because api 2 needs db 2.x, not 1
+        db can't go to 2, because api 1 needs db 1.x, not 2
+
+    Bridge release needed: api 1.0.1 (between 1 and 2)
+      It has to be able to call db 1, db 2, cache 7.
+      List it in the file as:
+        release 1.0.1
+          calls db 1 || 2
+          calls cache 7
+
+    Once that bridge exists, this order is safe:
+      1.  cache  5 -> 6      (intermediate stop)
+      2.  cache  6 -> 7
+      3.  api    1 -> 1.0.1  (bridge)
+      4.  db     1 -> 2
+      5.  api    1.0.1 -> 2
+    """)
+}
+
 test "names the calls that are unsupported at either end" with scenarios {
   input = """
     service web from 1 to 2
