@@ -48,6 +48,7 @@ pub fn expect_true(file: Str, report: Str, avoided: [Label] = []) -> ignorable A
   }
 
   expect_widenings_needed(listing, amended, bridges)
+  for bridge in bridges { expect_calls_needed(amended, bridge) }
   :stuck
 }
 
@@ -66,6 +67,19 @@ fn expect_widenings_needed(unedited: Listing, take amended: Listing, bridges: [L
           expect not less.world().has_safe_order()
         }
       }
+    }
+  }
+}
+
+// With the rest of the advice as it is, no order does without a version that the bridge calls.
+fn expect_calls_needed(amended: Listing, bridge: Label) {
+  for callee, range in amended.release(bridge).calls {
+    needed = range.split_text(" || ").list()
+    for version in needed {
+      var less = copy amended
+      less.release(bridge).calls[callee] =
+        (needed.filter(other => other != version) + ["99"]).join(" || ")
+      expect not less.world().has_safe_order()
     }
   }
 }
