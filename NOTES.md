@@ -24,6 +24,7 @@ None.
 11. No order that I'm given, with bridges or without, runs a release that I said to avoid.
 12. I'm not told to add a version to a listed release's range if the same bridges, whatever they
     then call, and the other widenings allow a safe order without it.
+13. A bridge isn't asked to call a version if the rest of the advice allows a safe order without it.
 
 ## Other rules
 - An order never moves a service backward or past its target, and a target below the current version

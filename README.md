@@ -170,6 +170,7 @@ against a separate reader and a brute-force model:
   that no other number would suit more of its callers.
 - That no version that's added to a listed release's range could be left out, given the same bridges
   and the other widenings, whatever the bridges then call.
+- That no version that a bridge has to call could be left out, given the rest of the advice.
 - That no stop could be skipped while the other upgrades stay as they are.
 - That avoiding releases leaves the others in order, and gives the same report as deleting them,
   apart from the two differences in bridges above. That no order runs an avoided release from

@@ -36,22 +36,30 @@ pub fn Trimmer.new(fleet: Fleet, take bridges: List<Pin>) -> Trimmer {
   trimmer
 }
 
-// Does away with each widening that it can, for the numbers that the bridges have in this fleet,
-// and whatever they then have to call. It never adds one.
+// Leaves just the demands that are needed, for the numbers that the bridges have in this fleet.
+// Widenings go first, while the bridges may call anything. These are rules 12 and 13 of NOTES.md.
 pub fn Trimmer.trim(edit self, take fleet: Fleet) {
   for bridge in @bridges { fleet.release(bridge).calls.clear() }
   var clashes = Clashes(fleet), known = List<DeadEnd>()
-  widenings =
-    hardest_first(clashes, clashes_of(clashes, @bridges).filter(demand => demand.arises_in(@order)))
+  widenings = clashes_of(clashes, @bridges).filter(demand => demand.arises_in(@order))
   for demand in widenings { clashes.remove(demand.bridge, demand.other) }
 
   before = copy @order
-  @drop_needless(edit clashes, widenings, edit known)
-  if @order == before { return }
+  @drop_needless(edit clashes, hardest_first(clashes, widenings), edit known)
 
-  // The new order took no care over what the bridges call.
+  // A bridge only takes on a new call to spare a widening. An order that was changed for that took
+  // no care over what the bridges call, so those calls are all chosen afresh.
+  is_changed = @order != before
   settled = Set.of(widenings + clashes_of(clashes, @bridges))
-  calls = possible_calls(fleet, @bridges).filter(demand => not settled.has(demand))
+  var calls = List<Demand>()
+  for demand in possible_calls(fleet, @bridges).filter(call => not settled.has(call)) {
+    if is_changed or demand.arises_in(@order) {
+      calls.push(demand)
+    } else {
+      clashes.add(demand.bridge, demand.other)
+    }
+  }
+
   @drop_needless(edit clashes, hardest_first(clashes, calls), edit known)
   @order = stops.without_needless(clashes, @order)
 }
