@@ -1,7 +1,7 @@
 // Finds an order that asks as little as it can of the bridges and their callers.
 import ./clashes { Clashes }
 import ./dead_ends { DeadEnd }
-import ./fleets { Fleet, Pin, Upgrade }
+import ./fleets { Fleet, Pin, Release, Upgrade }
 import ./search { Outcome }
 import ./stops
 
@@ -17,7 +17,9 @@ fn Demand.arises_in(self, order: [Upgrade]) -> Bool {
 pub type Trimmer {
   pub readonly bridges: List<Pin>,
   pub readonly order: List<Upgrade>,
-  // Demands between the same two services tend to be needed because of the same few services.
+  // The services that were last stuck without a demand, and without any between the same two
+  // services. They tend to be stuck again.
+  suspects_by_demand: Map<Demand, List<Int>> = Map(),
   suspects_by_pair: Map<(Int, Int), List<Int>> = Map(),
 }
 
@@ -27,8 +29,8 @@ pub fn Trimmer.new(fleet: Fleet, take bridges: List<Pin>) -> Trimmer {
   var clashes = Clashes(fleet), known = List<DeadEnd>()
   demands = hardest_first(clashes, clashes_of(clashes, bridges))
   for demand in demands { clashes.remove(demand.bridge, demand.other) }
-  :found(order) =
-    order_for_all(clashes, [], edit known) else panic("the sites break every deadlock")
+  :found(order) = search.find_order(clashes, clashes.services(), edit known)
+    else panic("the sites break every deadlock")
 
   var trimmer = Trimmer { bridges, order }
   trimmer.drop_needless(edit clashes, demands, edit known)
@@ -39,7 +41,11 @@ pub fn Trimmer.new(fleet: Fleet, take bridges: List<Pin>) -> Trimmer {
 // Leaves just the demands that are needed, for the numbers that the bridges have in this fleet.
 // Widenings go first, while the bridges may call anything. These are rules 12 and 13 of NOTES.md.
 pub fn Trimmer.trim(edit self, take fleet: Fleet) {
-  for bridge in @bridges { fleet.release(bridge).calls.clear() }
+  // Every order runs every bridge. With a mark, a search of just a few services knows that too.
+  for bridge in @bridges {
+    fleet.release(bridge) = Release { ..fleet.release(bridge), calls: [], is_marked: true }
+  }
+
   var clashes = Clashes(fleet), known = List<DeadEnd>()
   widenings = clashes_of(clashes, @bridges).filter(demand => demand.arises_in(@order))
   for demand in widenings { clashes.remove(demand.bridge, demand.other) }
@@ -94,12 +100,13 @@ fn Trimmer.drop_needless(
     if not demand.arises_in(@order) { continue }
 
     pair = (demand.bridge.service, demand.other.service)
-    edit suspects = @suspects_by_pair.get_or_insert(pair, Set.of([pair.0, pair.1]).keys())
+    suspects = @suspects_by_demand.get(demand) else @suspects_by_pair.get(pair) else []
     known_before = known.size
-    match order_for_all(clashes, suspects, edit known) {
+    match order_for_all(clashes, pair, suspects, edit known) {
       :found(without) => @order = without
       :impossible(end) => {
-        suspects = end.services()
+        @suspects_by_demand[demand] = end.services()
+        @suspects_by_pair[pair] = end.services()
         clashes.remove(demand.bridge, demand.other)
         learned = known.split_off(known_before)
         known.append(learned.filter(other => is_worth_keeping(clashes, other, demand)))
@@ -108,34 +115,48 @@ fn Trimmer.drop_needless(
   }
 }
 
-// A dead end may have relied on the demand's clash if it has both of its services. Of the others,
-// those with required releases are the ones that each search would have to learn again.
+// A dead end may have relied on the demand's clash if both of its releases can still run there. Of
+// the others, those with required releases are the ones that each search would have to learn again.
 fn is_worth_keeping(clashes: Clashes, end: DeadEnd, demand: Demand) -> Bool {
-  services = end.services()
-  not (services.has(demand.bridge.service) and services.has(demand.other.service))
-    and services.any(service => not clashes.required[service].is_empty())
+  may_rely = [demand.bridge, demand.other].all(pin => {
+    end.spans.any(span => span.service == pin.service and span.low <= pin.release)
+  })
+
+  not may_rely and end.spans.any(span => not clashes.required[span.service].is_empty())
 }
 
-// If the suspects are stuck by themselves, that's far quicker to learn without the other services.
-fn order_for_all(clashes: Clashes, suspects: [Int], edit known: List<DeadEnd>) -> Outcome {
-  outcome = search.find_order(clashes, suspects, edit known)
-  if outcome is :impossible(_) { return outcome }
+// If a few services are stuck by themselves, that's far quicker to learn without the others. So
+// this first tries the pair that has a new clash, and the suspects, with and without some
+// neighbors.
+fn order_for_all(
+  clashes: Clashes,
+  pair: (Int, Int),
+  suspects: [Int],
+  edit known: List<DeadEnd>,
+) -> Outcome {
+  both = Set.of([pair.0, pair.1]).keys()
+  shared = clashes.neighbors[pair.0].intersection(clashes.neighbors[pair.1]).keys()
+  likely = if suspects.is_empty() { both[..] } else { suspects }
+  groups = [copy both, (copy both) + shared, copy likely, with_required_neighbors(clashes, likely)]
+  for group in Set.of(groups.sorted_by(members => members.size)) {
+    outcome = search.find_order(clashes, group, edit known)
+    if outcome is :impossible(_) { return outcome }
+  }
 
-  // Or it may take a neighbor's required release to hold them back. A service that most of the
-  // fleet depends on would bring in too many for that to be quick.
-  var nearby = Set.of(suspects)
-  for service in suspects {
+  search.find_order(clashes, clashes.services(), edit known)
+}
+
+// It may take a neighbor's required release to hold these services back. One that most of the fleet
+// depends on would bring in too many for that to be quick.
+fn with_required_neighbors(clashes: Clashes, services: [Int]) -> List<Int> {
+  var nearby = Set.of(services)
+  for service in services {
     neighbors = clashes.neighbors[service]
     if 2 * neighbors.size > clashes.neighbors.size { continue }
     nearby.extend(neighbors.keys().filter(other => not clashes.required[other].is_empty()))
   }
 
-  if nearby.size > suspects.size {
-    wider = search.find_order(clashes, nearby.keys(), edit known)
-    if wider is :impossible(_) { return wider }
-  }
-
-  search.find_order(clashes, clashes.services(), edit known)
+  nearby.keys()
 }
 
 // How hard a demand is: the distance from the bridge to the nearest other release that meets it.
