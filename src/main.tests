@@ -406,6 +406,59 @@ test "a service is upgraded first if that spares a bridge from calling its old v
     """)
 }
 
+test "a bridge goes where a required release needs it, whichever cycle it's first needed for"
+    with scenarios {
+  input = """
+    service api from 1 to 3
+      release 1
+        calls db 1
+      release 2
+        calls db 2
+      release 3
+        calls db 2
+    service db from 1 to 2
+      release 1
+      release 2
+    service web from 1 to 3
+      release 1
+        calls api *
+        calls db *
+      release 2 required
+        calls api 2.5
+        calls db 2
+      release 3
+        calls api *
+        calls db 2
+    """
+  expect_report(input, 1, """
+    No safe order exists among the listed releases.
+
+    Cycle: api -> db -> api (each waits for the next)
+      Upgrades come to a stop at api 1, db 1:
+        api can't go to 2, because api 2 needs db 2, not 1
+        api can't go to 3, because api 3 needs db 2, not 1
+        db can't go to 2, because api 1 needs db 1, not 2
+
+    Blocked: web waits for api, which is at its target
+      Upgrades come to a stop at api 3, web 1:
+        web can't go to 2, because web 2 needs api 2.5, not 3
+
+    Bridge release needed: api 2.5 (between 2 and 3)
+      It has to be able to call db 1, db 2.
+      It has to serve web 1, web 2, web 3.
+      List it in the file as:
+        release 2.5
+          calls db 1 || 2
+
+    Once that bridge exists, this order is safe:
+      1.  api  1 -> 2.5  (bridge)
+      2.  db   1 -> 2
+      3.  web  1 -> 2    (required stop)
+      4.  web  2 -> 3
+      5.  api  2.5 -> 3
+    """)
+}
+
 test "names the calls that are unsupported at either end" with scenarios {
   input = """
     service web from 1 to 2
