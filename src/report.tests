@@ -283,6 +283,56 @@ test "the report is true of long rollouts with many stretches" {
   expect blocked_count > 30 and several_count > 30
 }
 
+// Adds a service whose required release needs a version of the callee that comes after `site`.
+fn with_demanding_caller(file: Str, site: model.Move, seed: Int) -> Text {
+  (callee, needed) = ("s{site.0}", "{site.1 + 1}.5")
+  web = """
+    service web from 1 to 3
+    release 1
+    calls {callee} *
+    release 2 required
+    calls {callee} {needed}
+    release 3
+    calls {callee} *
+
+    """
+  if seed % 2 == 0 { web + file } else { file + web }
+}
+
+test "a required release gets the version that it needs, if a bridge could be moved there" {
+  set_time_limit(120s)
+  marks = each(0.0, 0.4)
+  var served_count = 0
+  for seed in 0..1500 {
+    world = model.random_world(seed, max_services: 3, max_releases: 5, marks: marks)
+    var rng = random.new(seed)
+    callee = rng.below(world.services.size)
+    if world.services[callee].size == 1 { continue }
+    wanted = (callee, rng.below(world.services[callee].size - 1))
+    file = with_demanding_caller(world.file(), wanted, seed)
+    report = report_for(file)
+    if read_back.expect_true(file, report) != :stuck { continue }
+    if report.contains("needed: s{callee} {wanted.1 + 1}.5 ") {
+      served_count += 1
+      continue
+    }
+
+    // The model's bridges work with everything.
+    (_, bridges) = read_back.expect_order_works(listings.read(file), report)
+    sites = bridges.map(bridge => {
+      service = bridge.service[1..].to_int() else panic("expected a model's service")
+      (service, listings.numbers(bridge.version)[0] - 1)
+    })
+
+    for moved in sites.filter(site => site.0 == callee) {
+      others = sites.filter(site => site != moved)
+      expect not world.with_bridges(others + [wanted]).has_safe_order()
+    }
+  }
+
+  expect served_count > 500
+}
+
 test "larger fleets with required releases get an answer" {
   set_time_limit(120s)
   for seed in 0..100 {
