@@ -1,7 +1,10 @@
 # Notes
 
 ## Open questions about the spec
-None.
+- **Is an extra bridge better than widening a required release?** Say that web 2 is required and
+  needs api 2.5, api 2 is required too, and api needs a bridge between 1 and 2 for another cycle.
+  The advice is that one bridge, and to widen web 2 for it. A second bridge, api 2.5, would spare
+  the widening. For now, no bridge is added just for that.
 
 ## Rules that must always hold
 1. If I follow the order, no live version ever calls a version that it doesn't support, even while
@@ -68,7 +71,9 @@ None.
   unless a bridge would get an avoided number. It then gets the next patch that isn't avoided, unless
   more of its callers admit another such number, and the order and ranges are those for that number.
 - If a required release needs a version that its callee doesn't list, the callee's bridge goes
-  between the releases where that version belongs, if its range admits one there.
+  between the releases where that version belongs, if its range admits one there. It stays in another
+  stretch only if it's needed there. If required releases ask for different places in one stretch, it
+  goes where the most do, and the others are widened.
 - If one range is widened for several bridges, each bridge's advice adds its own number to the range
   that the earlier advice left.
 - A bridge's ranges list just the versions that are live beside it in the order that's printed.

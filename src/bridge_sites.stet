@@ -7,7 +7,6 @@ import ./dead_ends { DeadEnd }
 import ./deadlocks { Deadlock }
 import ./fleets { BadCall, Fleet, Pin }
 import ./trials { Trial }
-import ./versions
 
 pub data Choice {
   deadlocks: List<Deadlock>,
@@ -41,6 +40,17 @@ pub fn choose(fleet: Fleet, clashes: Clashes, take known: List<DeadEnd>) -> Choi
     candidates.append(added)
   }
 
+  // In a trial, any of a service's bridges will do for a required release that needs an unlisted
+  // version. So the stretch where that version belongs gets one too, and is the last to lose it.
+  missing = missing_versions(fleet)
+  for gap in missing {
+    if trial.has_bridge(gap) { continue }
+    trial.add_bridge(gap)
+    candidates.push(gap)
+  }
+
+  candidates.sort_by(site => fleet.stretch(site).any(gap => missing.has(gap)))
+
   // A later choice may have broken an earlier deadlock too.
   var sites = List<Pin>()
   for site in candidates {
@@ -56,6 +66,18 @@ pub fn choose(fleet: Fleet, clashes: Clashes, take known: List<DeadEnd>) -> Choi
     deadlocks: found,
     sites: by_service.flat_map(own => own.sorted_by(site => site.release)),
   }
+}
+
+// The gaps that required releases ask for, in services of which they admit no listed release.
+fn missing_versions(fleet: Fleet) -> Set<Pin> {
+  var missing = Set<Pin>()
+  for call in fleet.required_calls() {
+    listed = fleet.pins(call.service)
+    if listed.any(pin => call.range.admits(fleet.release(pin).version)) { continue }
+    missing.extend(listed[..listed.size - 1].filter(gap => fleet.asks_for_gap(call.range, gap)))
+  }
+
+  missing
 }
 
 // If no member has a required release, one bridge anywhere in the cycle frees the group.
@@ -85,8 +107,7 @@ fn mend(fleet: Fleet, clashes: Clashes, edit trial: Trial, group: [Int]) -> List
   for site in reverse tried {
     trial.remove_bridge(site)
     stuck = trial.stuck_among(group) else continue
-    gaps = clashes.gaps(site.service).filter(gap => clashes.share_stretch(gap, site))
-    placed = best_site(fleet, trial, stuck, pairs, gaps)
+    placed = best_site(fleet, trial, stuck, pairs, fleet.stretch(site))
     trial.add_bridge(placed)
     kept.push(placed)
   }
@@ -106,20 +127,15 @@ fn best_site(fleet: Fleet, trial: Trial, stuck: [Int], pairs: Map<Int, Int>, gap
 
   gaps.max_by(gap => {
     rejections = causes.get(gap.service) else []
-    is_asked_for = rejections.any(cause => asks_for_gap(fleet, cause, gap))
+    is_asked_for = rejections.any(cause => required_asks_for_gap(fleet, cause, gap))
     distance = (gap.release - stops[gap.service]).abs()
     (callers.has(gap.service), rejections.is_empty(), is_asked_for, -distance, pairs[gap.service])
   }) else panic("a group with a bridge in every stretch isn't stuck")
 }
 
-// The caller is required, and it admits a version in the gap but neither release beside it.
-fn asks_for_gap(fleet: Fleet, cause: BadCall, gap: Pin) -> Bool {
-  if not fleet.is_required(cause.caller) { return false }
+fn required_asks_for_gap(fleet: Fleet, cause: BadCall, gap: Pin) -> Bool {
   call = fleet.release(cause.caller).call_to(gap.service) else panic("a cause is a call")
-  (low, high) = (fleet.release(gap).version, fleet.release(gap.shifted(1)).version)
-  not call.range.admits(low)
-    and not call.range.admits(high)
-    and call.range.admits(versions.best_between(low, high, [call.range]))
+  fleet.is_required(cause.caller) and fleet.asks_for_gap(call.range, gap)
 }
 
 // The deadlocks between this service and just one of the others.

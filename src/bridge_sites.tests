@@ -92,6 +92,13 @@ test "a service that's a caller in one stretch isn't given its own caller's brid
   expect sites_in(each(db + api + web, web + api + db)) == ["api 1", "web 1"]
 }
 
+test "a bridge goes to the stretch that a required release needs, if either would do" {
+  db = rollout("db", "", ["1", "2 required", "3"])
+  api = rollout("api", "db", ["1: *", "2 required: 99", "3: *"])
+  web = rollout("web", "db", ["1: *", "2 required: 2.5", "3: *"])
+  expect sites_in(each(db + api + web, web + api + db)) == ["db 2"]
+}
+
 test "the service that's called gets its bridge where the missing version belongs" {
   mark = each("", " required")
   db = rollout("db", "", ["1", "2{mark}", "3{mark}", "4", "5"])

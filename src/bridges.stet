@@ -18,10 +18,20 @@ pub data Bridge {
 // fleet.
 pub data Proposal { fleet: Fleet, bridges: List<Bridge>, order: List<Upgrade> }
 
-// Adds a bridge after each site. A service's sites come oldest first, one to a stretch. There must
-// be a safe order if the bridges work with everything, and none if any of them is left out.
+// Adds a bridge after each site, or elsewhere in its stretch if a required release needs it there.
+// A service's sites come oldest first, one to a stretch. There must be a safe order if the bridges
+// work with everything, and none if any of them is left out.
 pub fn propose(fleet: Fleet, sites: [Pin]) -> Proposal {
   var draft = Draft(fleet, sites)
+  loop {
+    // A bridge moves at most once, so this ends even if required releases pull it both ways.
+    wanted = List.filled_by(sites.size, at => {
+      if draft.sites[at] == sites[at] { draft.wanted_site(fleet, at) } else { draft.sites[at] }
+    })
+
+    if wanted == draft.sites { break }
+    draft = Draft(fleet, wanted)
+  }
 
   // Only now do avoided numbers count, so advice that has none is as if they weren't listed.
   draft.settle(avoiding: true)
@@ -33,10 +43,10 @@ type Draft { fleet: Fleet, sites: List<Pin>, trimmer: Trimmer }
 
 fn Draft.new(take fleet: Fleet, take sites: List<Pin>) -> Draft {
   var pins = List<Pin>()
+  required_calls = fleet.required_calls()
   for site in sites {
-    pins.push(
-      insert_draft(edit fleet, site.shifted(pins.count(pin => pin.service == site.service)))
-    )
+    place = site.shifted(pins.count(pin => pin.service == site.service))
+    pins.push(insert_draft(edit fleet, place, required_calls))
   }
 
   trimmer = Trimmer(fleet, pins)
@@ -81,6 +91,25 @@ fn Draft.best_version(self, bridge: Pin, avoiding: Bool) -> Version {
   }
 }
 
+// A required release that would be widened for one of a service's bridges may ask for a version in
+// another gap. Returns the gap in this bridge's stretch that the most ask for, in the `listed`
+// fleet.
+fn Draft.wanted_site(self, listed: Fleet, at: Int) -> Pin {
+  site = @sites[at]
+  var votes = Map.of(listed.stretch(site), gap => (gap, 0))
+  for bridge in @trimmer.bridges.filter(pin => pin.service == site.service) {
+    for caller in live_with(@fleet, @trimmer.order, bridge).filter(pin => @fleet.is_required(pin)) {
+      call = @fleet.release(caller).call_to(site.service) else continue
+      is_served = call.range.admits(@fleet.release(bridge).version)
+      for gap in if is_served { [site] } else { votes.keys() } {
+        if listed.asks_for_gap(call.range, gap) { votes.increment(gap) }
+      }
+    }
+  }
+
+  votes.keys().max_by(gap => (votes[gap], gap == site)) else panic("a stretch has a gap")
+}
+
 fn Draft.proposal(self) -> Proposal {
   (pins, order) = (@trimmer.bridges, @trimmer.order)
   var fleet = copy @fleet, bridges = List<Bridge>()
@@ -92,10 +121,14 @@ fn Draft.proposal(self) -> Proposal {
   Proposal { fleet, bridges, order }
 }
 
-// A bridge starts out as a copy of the release before it, without any mark.
-fn insert_draft(edit fleet: Fleet, site: Pin) -> Pin {
+// A bridge starts out as a copy of the release before it, without any mark. If required releases
+// ask for a version there, it has that number, so that the first order runs them beside it.
+fn insert_draft(edit fleet: Fleet, site: Pin, required_calls: [Call]) -> Pin {
   base = fleet.release(site)
-  version = versions.just_after(base.version, fleet.release(site.shifted(1)).version)
+  asking = required_calls
+    .filter(call => call.service == site.service and fleet.asks_for_gap(call.range, site))
+    .map(call => call.range)
+  version = versions.best_between(base.version, fleet.release(site.shifted(1)).version, asking)
   fleet.services[site.service].releases.insert(site.release + 1, Release {
     version,
     calls: base.calls,

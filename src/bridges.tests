@@ -49,6 +49,33 @@ test "a bridge takes a number that its callers already admit" {
   expect proposal.fleet.release(bridge.pin).version.text == "2.0" and bridge.widened.is_empty()
 }
 
+test "a bridge moves for a required release that can't run beside the listed one that it admits" {
+  proposal = proposal_for("""
+    service api from 1 to 3
+      release 1
+        calls db 1
+      release 2
+        calls db 2
+      release 3
+        calls db 2
+    service db from 1 to 2
+      release 1
+      release 2
+    service web from 1 to 3
+      release 1
+        calls api *
+        calls db *
+      release 2 required
+        calls api 1 || 2.5
+        calls db 2
+      release 3
+        calls api *
+        calls db 2
+    """)
+  [bridge] = proposal.bridges else panic("expected one bridge")
+  expect proposal.fleet.release(bridge.pin).version.text == "2.5" and bridge.widened.is_empty()
+}
+
 test "a range that's widened for two bridges gains one at a time" {
   fleet = fleet_file.parse("""
     service db from 1 to 3

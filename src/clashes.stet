@@ -89,8 +89,3 @@ pub fn Clashes.reach(self, service: Int, from: Int) -> Int {
 pub fn Clashes.gaps(self, service: Int) -> List<Pin> {
   List.filled_by(@target(service), release => Pin { service, release })
 }
-
-// Whether bridges after these two releases would be in the same stretch of one service's rollout.
-pub fn Clashes.share_stretch(self, a: Pin, b: Pin) -> Bool {
-  a.service == b.service and @reach(a.service, a.release) == @reach(b.service, b.release)
-}

@@ -40,6 +40,32 @@ pub fn Fleet.pins(self, service: Int) -> List<Pin> {
   List.filled_by(@services[service].releases.size, release => Pin { service, release })
 }
 
+// The releases that a bridge could follow, and be in the same stretch as one after `site`.
+pub fn Fleet.stretch(self, site: Pin) -> List<Pin> {
+  pins = @pins(site.service)
+  first = pins[..site.release + 1].find_last_where(pin => @is_required(pin)) else 0
+  end = pins.find_where(pin => pin.release > site.release and @is_required(pin))
+    else @target(site.service)
+  pins[first..end]
+}
+
+// Every call that a required release makes.
+pub fn Fleet.required_calls(self) -> List<Call> {
+  List
+    .filled_by(@services.size, service => @pins(service))
+    .flatten()
+    .filter(pin => @is_required(pin))
+    .flat_map(pin => copy @release(pin).calls)
+}
+
+// The range admits a version between the release at `gap` and the next, but neither of those.
+pub fn Fleet.asks_for_gap(self, range: VersionRange, gap: Pin) -> Bool {
+  (low, high) = (@release(gap).version, @release(gap.shifted(1)).version)
+  not range.admits(low)
+    and not range.admits(high)
+    and range.admits(versions.best_between(low, high, [range]))
+}
+
 // A bridge does the work of the releases on both sides of it, so it calls whatever either does.
 pub fn Fleet.callees_around(self, bridge: Pin) -> List<Int> {
   calls = [-1, 1].flat_map(side => @release(bridge.shifted(side)).calls.map(call => call.service))

@@ -16,7 +16,7 @@ test "a trial is stuck just when the model is, as bridges come and go" {
     var rng = random.new(seed), trial = Trial(fleet, table, []), sites = List<Pin>()
     for _ in 0..8 {
       site = gaps[rng.below(gaps.size)]
-      if sites.find_where(other => table.share_stretch(site, other)) is some(at) {
+      if sites.find_where(other => fleet.stretch(site).has(other)) is some(at) {
         trial.remove_bridge(sites.remove(at))
       } else {
         trial.add_bridge(site)
