@@ -80,6 +80,14 @@ fn sites_in(file: Str) -> List<Text> {
     .sorted()
 }
 
+test "the caller in a cycle gets the bridge, however the services are listed" {
+  db = rollout("db", "", ["1", "2"])
+  api = rollout("api", "db", ["1: 1", "2: 2", "3: 1 || 2"])
+  web = rollout("web", "api", ["1: <=2", "2: >=2"])
+  (first, second, third) = each((db, api, web), (api, web, db), (web, db, api))
+  expect sites_in(each(first + second + third, third + second + first)) == ["api 1"]
+}
+
 test "a caller's bridge goes where it's needed, even beyond where the group comes to a stop" {
   api = rollout("api", "db", ["1: *", "2 required: 1", "3: 1", "4: 2"])
   expect sites_in(rollout("db", "", ["1", "2"]) + api) == ["api 3"]

@@ -76,6 +76,27 @@ test "a bridge moves for a required release that can't run beside the listed one
   expect proposal.fleet.release(bridge.pin).version.text == "2.5" and bridge.widened.is_empty()
 }
 
+test "a caller gets the bridge, though it also calls its own copies" {
+  file = """
+    service db from 1 to 2
+      release 1
+      release 2
+    service api from 1 to 3
+      release 1
+        calls db 1
+        calls api *
+      release 2
+        calls db *
+        calls api >=2
+      release 3
+        calls db 2
+        calls api *
+    """
+  proposal = proposal_for(file)
+  [bridge] = proposal.bridges else panic("expected one bridge")
+  expect proposal.fleet.services[bridge.pin.service].name == "api" and bridge.widened.is_empty()
+}
+
 test "a range that's widened for two bridges gains one at a time" {
   fleet = fleet_file.parse("""
     service db from 1 to 3

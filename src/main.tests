@@ -459,6 +459,50 @@ test "a bridge goes where a required release needs it, whichever cycle it's firs
     """)
 }
 
+test "a caller gets the bridge, though it has a caller of its own" with scenarios {
+  input = """
+    service db from 1 to 2
+      release 1
+      release 2
+    service api from 1 to 3
+      release 1
+        calls db 1
+      release 2
+        calls db 2
+      release 3
+        calls db 1 || 2
+    service web from 1 to 2
+      release 1
+        calls api <=2
+      release 2
+        calls api >=2
+    """
+  expect_report(input, 1, """
+    No safe order exists among the listed releases.
+
+    Cycle: db -> api -> db (each waits for the next)
+      Upgrades come to a stop at db 1, api 1, web 1:
+        db can't go to 2, because api 1 needs db 1, not 2
+        api can't go to 2, because api 2 needs db 2, not 1
+        api can't go to 3, because web 1 needs api <=2, not 3
+        web can't go to 2, because web 2 needs api >=2, not 1
+
+    Bridge release needed: api 1.0.1 (between 1 and 2)
+      It has to be able to call db 1, db 2.
+      It has to serve web 1.
+      List it in the file as:
+        release 1.0.1
+          calls db 1 || 2
+
+    Once that bridge exists, this order is safe:
+      1.  api  1 -> 1.0.1  (bridge)
+      2.  db   1 -> 2
+      3.  api  1.0.1 -> 2  (intermediate stop)
+      4.  web  1 -> 2
+      5.  api  2 -> 3
+    """)
+}
+
 test "names the calls that are unsupported at either end" with scenarios {
   input = """
     service web from 1 to 2
