@@ -1,3 +1,4 @@
+import random
 import ./fleet_file
 import ./model
 import ./obstacles
@@ -58,6 +59,48 @@ test "the service that's called only gets a bridge if its caller's wouldn't be e
   }
 
   for kind in 0..3 { expect counts[kind] > 20 }
+}
+
+// Services call only their own copies and those in lower layers, whatever order they're listed in.
+fn layered_world(seed: Int, marks: F64) -> model.World {
+  var world = model.random_world(seed, max_services: 4, marks: marks), rng = random.new(seed)
+  var layers = List.filled_by(world.services.size, layer => layer)
+  rng.shuffle(edit layers)
+  for service in 0..layers.size {
+    for edit calls in world.services[service] {
+      calls.retain((callee, _) => layers[callee] <= layers[service])
+    }
+  }
+
+  world
+}
+
+test "a service doesn't get the bridge if one for its caller in the cycle would work" {
+  set_time_limit(120s)
+  marks = each(0.0, 0.4)
+  var cycle_count = 0
+  for seed in 0..10000 {
+    world = layered_world(seed, marks)
+    fleet = fleet_file.parse(world.file())
+    if not obstacles.find(fleet).is_empty() { continue }
+    table = Clashes(fleet)
+    Choice { deadlocks: found, sites } = choose(fleet, table, [])
+    ([deadlock], [site]) = (found, sites) else continue
+    cycle = deadlock.cycle.map(pin => pin.service)
+    if cycle.size < 2 or not cycle.has(site.service) { continue }
+
+    cycle_count += 1
+    for cause in deadlock.waits.map(wait => wait.cause(fleet)) {
+      caller = cause.caller.service
+      if cause.callee.service != site.service or caller == site.service { continue }
+      for gap in table.gaps(caller) {
+        expect not cycle.has(caller)
+          or not world.with_bridges([(caller, gap.release)]).has_safe_order()
+      }
+    }
+  }
+
+  expect cycle_count > 300
 }
 
 // Each release is its version, any mark, and after a colon its range for `callee`.
