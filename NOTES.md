@@ -63,6 +63,8 @@
 - A bridge has no mark, and never replaces a required release or lets its service skip one.
 - A bridge goes to a caller where that works, since a caller can widen its own ranges, and next to
   the service that's stuck with the most neighbors. Otherwise it goes to the service that's called.
+  In a cycle, a caller comes first even if its own copies or a service outside the cycle reject it.
+  With no required release, a caller that's outside the cycle isn't considered.
 - A bridge is numbered between two listed releases: the next patch, unless more of its callers
   already admit another number. It's taken to call every service that either of those two calls.
 - The next patch after 1.4 is 1.4.1, and after 1.4.1.7 it's 1.4.1.8. If that isn't below the next

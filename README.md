@@ -165,7 +165,10 @@ against a separate reader and a brute-force model:
 - That the services shown as stuck are, and that each has a part in it. That a group is shown once,
   with a real cycle, or with a `Blocked:` line if its waits form none.
 - That of two services, where only one calls the other and neither calls itself, the caller gets
-  the bridges if that works. In other fleets, a bridge isn't always in the best place (REVIEWS.md).
+  the bridges if that works. So does the caller in a cycle that takes one bridge, if no services
+  call each other in a circle. A bridge isn't always in the best of all possible places.
+- That a required release that needs an unlisted version gets a bridge with that number, if one of
+  that service's bridges could be moved there and no other required release asks for it.
 - That no bridge could be left out, that each is asked to support just what's live beside it, and
   that no other number would suit more of its callers.
 - That no version that's added to a listed release's range could be left out, given the same bridges

@@ -83,10 +83,21 @@ fn missing_versions(fleet: Fleet) -> Set<Pin> {
 // If no member has a required release, one bridge anywhere in the cycle frees the group.
 fn site_in_cycle(fleet: Fleet, clashes: Clashes, rest: [Int], deadlock: Deadlock) -> Pin {
   // A bridge can bring wider ranges of its own, but a caller's range would have to be changed.
+  causes = deadlock.waits.map(wait => wait.cause(fleet))
+  leaders = callers_in(deadlock.cycle, causes)
   deadlock.cycle.max_by(pin => {
-    is_rejected = deadlock.waits.any(wait => wait.cause(fleet).callee.service == pin.service)
-    (not is_rejected, stuck_pairs(clashes, rest, pin.service).size)
+    is_rejected = causes.any(cause => cause.callee.service == pin.service)
+    (not is_rejected, leaders.has(pin.service), stuck_pairs(clashes, rest, pin.service).size)
   }) else panic("a cycle has a service")
+}
+
+// The services in a cycle that reject another in it, and aren't rejected by another in it.
+fn callers_in(cycle: [Pin], causes: [BadCall]) -> Set<Int> {
+  members = Set.of(cycle.map(pin => pin.service))
+  calls = causes
+    .map(cause => (cause.caller.service, cause.callee.service))
+    .filter(((caller, callee)) => caller != callee and members.has(caller) and members.has(callee))
+  Set.of(calls.map(call => call.0)).difference(Set.of(calls.map(call => call.1)))
 }
 
 // Frees a group that has required releases, and returns the sites of the bridges that it adds. It
@@ -115,21 +126,25 @@ fn mend(fleet: Fleet, clashes: Clashes, edit trial: Trial, group: [Int]) -> List
   kept
 }
 
-// Callers come first, and then the gap nearest to where a service stops, unless a required release
-// asks for a version that's missing from another.
+// Callers come first, then a gap that a required release asks for, then the callers in the cycle,
+// and then the gap nearest to where a service stops.
 fn best_site(fleet: Fleet, trial: Trial, stuck: [Int], pairs: Map<Int, Int>, gaps: [Pin]) -> Pin {
   (state, waits) = trial.careful_stop(stuck)
   stops = Map.of(state, pin => (pin.service, pin.release))
-  causes = waits.map(wait => wait.cause(fleet)).group_by(cause => cause.callee.service)
+  causes = waits.map(wait => wait.cause(fleet))
+  by_callee = causes.group_by(cause => cause.callee.service)
+  leaders = callers_in(deadlocks.cycle_in(state, waits), causes)
   callers = Set.of(stuck.filter(service => {
     fleet.services[service].callees().any(callee => callee != service and stops.has(callee))
   }))
 
   gaps.max_by(gap => {
-    rejections = causes.get(gap.service) else []
+    rejections = by_callee.get(gap.service) else []
     is_asked_for = rejections.any(cause => required_asks_for_gap(fleet, cause, gap))
     distance = (gap.release - stops[gap.service]).abs()
-    (callers.has(gap.service), rejections.is_empty(), is_asked_for, -distance, pairs[gap.service])
+    is_leader = rejections.is_empty() or leaders.has(gap.service)
+    role = (callers.has(gap.service), rejections.is_empty(), is_asked_for, is_leader)
+    (role, -distance, pairs[gap.service])
   }) else panic("a group with a bridge in every stretch isn't stuck")
 }
 

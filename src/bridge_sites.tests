@@ -131,6 +131,25 @@ test "the caller in a cycle gets the bridge, however the services are listed" {
   expect sites_in(each(first + second + third, third + second + first)) == ["api 1"]
 }
 
+test "of two that call each other, the one whose range is in the way gets the bridge" {
+  mark = each("", " required")
+  db = rollout("db", "api", ["1: *", "2{mark}: *", "3: *"])
+  api = """
+    service api from 1 to 3
+      release 1
+        calls db 1
+        calls api *
+      release 2
+        calls db *
+        calls api >=2
+      release 3
+        calls db >=2
+        calls api *
+
+    """
+  expect sites_in(each(db + api, api + db)) == ["api 1"]
+}
+
 test "a caller's bridge goes where it's needed, even beyond where the group comes to a stop" {
   api = rollout("api", "db", ["1: *", "2 required: 1", "3: 1", "4: 2"])
   expect sites_in(rollout("db", "", ["1", "2"]) + api) == ["api 3"]

@@ -75,7 +75,7 @@ pub fn waits_of(clashes: Clashes, blockers: [Pin], pin: Pin) -> List<Wait> {
 // Follows the waits until they come round to a service again, if only by its waiting for its own
 // copies, and turns back where they lead to none. What blocks a target hasn't finished either, so
 // only a required release can leave them without a cycle.
-fn cycle_in(state: [Pin], waits: [Wait]) -> List<Pin> {
+pub fn cycle_in(state: [Pin], waits: [Wait]) -> List<Pin> {
   var path = List<Pin>(), ruled_out = Set<Pin>()
   loop {
     if path.is_empty() {
