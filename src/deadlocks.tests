@@ -40,6 +40,33 @@ test "the group is stuck by itself, needs every member for that, and waits in it
   expect cycle_sizes.has_all(Set.of([1, 2, 3])) and cycle_sizes.has(0) == (marks > 0.0)
 }
 
+// With more releases of the service that has finished, or calls to a service's own copies, an
+// intermediate stop can be a wrong turn too. README.md gives that limit.
+test "a release that's said to be blocked by a neighbor's one upgrade can't run in any order" {
+  set_time_limit(120s)
+  var blocked_count = 0
+  for seed in 0..10000 {
+    var world = model.random_world(seed, max_services: 2, max_releases: 5, marks: 0.5)
+    for service in 0..world.services.size {
+      for edit calls in world.services[service] { calls.retain((callee, _) => callee != service) }
+    }
+
+    fleet = fleet_file.parse(world.file())
+    if not obstacles.find(fleet).is_empty() { continue }
+    table = Clashes(fleet)
+    var known = List<DeadEnd>()
+    deadlock = find(table, table.services(), edit known) else continue
+    if not deadlock.cycle.is_empty() { continue }
+
+    Wait { blocked, blocker } = deadlock.wait_for_finished(fleet)
+    if blocker.release > 1 { continue }
+    expect not world.reaches(state => state.has((blocked.service, blocked.release)))
+    blocked_count += 1
+  }
+
+  expect blocked_count > 30
+}
+
 // Five services have come to a stop, and each pair is one that waits and the one that it waits for.
 fn cycle_of(pairs: [(Int, Int)]) -> List<Int> {
   state = List.filled_by(5, service => Pin { service, release: 0 })

@@ -129,11 +129,13 @@ pub fn World.is_safe(self, order: [Move]) -> Bool {
   @is_done(state)
 }
 
+pub fn World.has_safe_order(self) -> Bool { @reaches(state => @is_done(state)) }
+
 // Visits every state that can be reached.
-pub fn World.has_safe_order(self) -> Bool {
+pub fn World.reaches(self, is_goal: fn([Move]) -> Bool) -> Bool {
   var pending: List<List<Move>> = [@start()], seen = Set<List<Move>>()
   while pending.pop() is some(state) {
-    if @is_done(state) { return true }
+    if is_goal(state) { return true }
     for service, releases in @services {
       for release in 0..releases.size {
         if @after(state, (service, release)) is some(next) and seen.add(next) { pending.push(next) }
