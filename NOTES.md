@@ -53,7 +53,8 @@
   in front and no pre-release tag.
 - The same file always gives the same answer. It needn't have the fewest upgrades or bridges.
 - A stuck group is shown once, where it comes to a stop among the listed releases if all other
-  services are left aside. A service's "can't go to" lines end at its next required release.
+  services are left aside. README.md's rule for choosing the stop only applies if the first stop
+  has no cycle. A service's "can't go to" lines end at its next required release.
 - If the waits in those lines form no cycle, a `Blocked:` line names the first service whose
   required release waits for one that's at its target. A wait for its own copies counts as a cycle.
 - In a file with no required release, every bridge has a cycle shown. In any file, a bridge may

@@ -95,6 +95,11 @@ finished blocks a required release, the waits may form no cycle, and the report 
 
     Blocked: api waits for db, which is at its target
 
+Before it says that, it chooses the stop again by one rule: for as long as anything else can move,
+no service goes past the last of its releases that a neighbor's required release works with, until
+that one has run. The rule doesn't look at the intermediate stops on the way there. If a service
+goes too far for one of those, `Blocked:` can still hide a cycle. The bridges don't depend on it.
+
 ## Avoiding a release
 
 To plan around a broken release without editing the file, name it on the command line:
@@ -164,6 +169,8 @@ against a separate reader and a brute-force model:
 - That the search ends, with an answer that passes its checks.
 - That the services shown as stuck are, and that each has a part in it. That a group is shown once,
   with a real cycle, or with a `Blocked:` line if its waits form none.
+- That a release that's said to be blocked can't run in any order, if there are two services,
+  neither calls itself, and the one that has finished lists no release between its ends.
 - That of two services, where only one calls the other and neither calls itself, the caller gets
   the bridges if that works. So does the caller in a cycle that takes one bridge, if no services
   call each other in a circle. A bridge isn't always in the best of all possible places.

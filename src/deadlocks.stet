@@ -52,9 +52,15 @@ pub fn stuck_group(clashes: Clashes, services: [Int], edit known: List<DeadEnd>)
   members
 }
 
-// The deadlock of a stuck group.
+// The deadlock of a stuck group. If its waits form no cycle, a service may just have finished too
+// soon, so it's made to wait for its neighbors' required releases.
 pub fn among(clashes: Clashes, members: [Int]) -> Deadlock {
-  state = search.standstill(clashes, members)
+  hasty = stopped_at(clashes, search.standstill(clashes, members))
+  if not hasty.cycle.is_empty() { return hasty }
+  stopped_at(clashes, search.patient_standstill(clashes, members))
+}
+
+fn stopped_at(clashes: Clashes, take state: List<Pin>) -> Deadlock {
   waits = state.flat_map(pin => waits_of(clashes, state, pin))
   Deadlock { state, waits, cycle: cycle_in(state, waits) }
 }

@@ -65,6 +65,14 @@ pub fn standstill(clashes: Clashes, members: [Int], avoided: [DeadEnd] = []) -> 
   members.map(service => search.running(service))
 }
 
+// Where they end up if they first go as far as they can without leaving a required release behind.
+pub fn patient_standstill(clashes: Clashes, members: [Int]) -> List<Pin> {
+  var search = Search(clashes, members, [])
+  for pin in standstill(clashes, members, left_behind(clashes, members)) { search.run(pin) }
+  search.advance(members)
+  members.map(service => search.running(service))
+}
+
 // Each span of `state` has just the release that its service runs after `order`.
 type Search { barriers: Barriers, state: Region, order: List<Upgrade> = [] }
 
