@@ -49,19 +49,17 @@ pub fn choose(fleet: Fleet, clashes: Clashes, take known: List<DeadEnd>) -> Choi
     candidates.push(gap)
   }
 
-  candidates.sort_by(site => fleet.stretch(site).any(gap => missing.has(gap)))
-
   // A later choice may have broken an earlier deadlock too.
-  var sites = List<Pin>()
-  for site in candidates {
+  var kept = Set<Pin>()
+  for site in candidates.sorted_by(pin => fleet.stretch(pin).any(gap => missing.has(gap))) {
     trial.remove_bridge(site)
     if trial.stuck_among(trial.members) is not none {
       trial.add_bridge(site)
-      sites.push(site)
+      kept.add(site)
     }
   }
 
-  by_service = sites.group_by(site => site.service).values()
+  by_service = candidates.filter(site => kept.has(site)).group_by(site => site.service).values()
   Choice {
     deadlocks: found,
     sites: by_service.flat_map(own => own.sorted_by(site => site.release)),
