@@ -27,7 +27,7 @@ pub type Trimmer {
 // to those as it can.
 pub fn Trimmer.new(fleet: Fleet, take bridges: List<Pin>) -> Trimmer {
   var clashes = Clashes(fleet), known = List<DeadEnd>()
-  demands = hardest_first(clashes, clashes_of(clashes, bridges))
+  demands = hardest_first(clashes, bridges, clashes_of(clashes, bridges))
   for demand in demands { clashes.remove(demand.bridge, demand.other) }
   :found(order) = search.find_order(clashes, clashes.services(), edit known)
     else panic("the sites break every deadlock")
@@ -51,7 +51,7 @@ pub fn Trimmer.trim(edit self, take fleet: Fleet) {
   for demand in widenings { clashes.remove(demand.bridge, demand.other) }
 
   before = copy @order
-  @drop_needless(edit clashes, hardest_first(clashes, widenings), edit known)
+  @drop_needless(edit clashes, hardest_first(clashes, @bridges, widenings), edit known)
 
   // A bridge only takes on a new call to spare a widening. An order that was changed for that took
   // no care over what the bridges call, so those calls are all chosen afresh.
@@ -66,7 +66,7 @@ pub fn Trimmer.trim(edit self, take fleet: Fleet) {
     }
   }
 
-  @drop_needless(edit clashes, hardest_first(clashes, calls), edit known)
+  @drop_needless(edit clashes, hardest_first(clashes, @bridges, calls), edit known)
   @order = stops.without_needless(clashes, @order)
 }
 
@@ -83,8 +83,9 @@ fn possible_calls(fleet: Fleet, bridges: [Pin]) -> List<Demand> {
   })
 }
 
-fn hardest_first(clashes: Clashes, demands: [Demand]) -> List<Demand> {
-  demands.sorted_by(demand => -difficulty(clashes, demand))
+fn hardest_first(clashes: Clashes, bridges: [Pin], demands: [Demand]) -> List<Demand> {
+  unlisted = Set.of(bridges)
+  demands.sorted_by(demand => -difficulty(clashes, unlisted, demand))
 }
 
 // Makes a clash of each demand in turn, unless that leaves no order. More clashes can't bring an
@@ -159,13 +160,14 @@ fn with_required_neighbors(clashes: Clashes, services: [Int]) -> List<Int> {
   nearby.keys()
 }
 
-// How hard a demand is: the distance from the bridge to the nearest other release that meets it.
+// How hard a demand is: the distance from the bridge to the nearest listed release that meets it.
 // One that no release meets is the hardest.
-fn difficulty(clashes: Clashes, demand: Demand) -> Int {
+fn difficulty(clashes: Clashes, bridges: Set<Pin>, demand: Demand) -> Int {
   Pin { service, release: bridge } = demand.bridge
   var nearest = Int.max_value()
   for release in 0..=clashes.target(service) {
-    if release != bridge and not clashes.has(Pin { service, release }, demand.other) {
+    pin = Pin { service, release }
+    if not clashes.has(pin, demand.other) and not bridges.has(pin) {
       nearest = min(nearest, (release - bridge).abs())
     }
   }
