@@ -28,6 +28,7 @@
 12. I'm not told to add a version to a listed release's range if the same bridges, whatever they
     then call, and the other widenings allow a safe order without it.
 13. A bridge isn't asked to call a version if the rest of the advice allows a safe order without it.
+    Only the bound on trimming that README.md states may limit this rule and rule 12.
 
 ## Other rules
 - An order never moves a service backward or past its target, and a target below the current version

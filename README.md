@@ -43,6 +43,14 @@ wider ranges on a bridge. If none of those is enough, it says how to widen the c
 that only once the bridge really serves that caller. A range that's widened for several bridges
 gains them one at a time, so follow the advice from the top.
 
+A bridge is asked to call only the versions that no order can do without, given the rest of the
+advice. The advice needn't have the fewest bridges or upgrades, or the best of all possible places.
+
+**One bound limits that trimming.** Each search for an order without one widening, or without one
+version that a bridge calls, is given up once it has considered a million upgrades at its dead ends.
+That widening or version then stays, though it may not be needed. The bound is a count and not a
+time, so a file always gets the same answer. Fleets of a dozen services can reach it, but rarely do.
+
 ## The file
 
     service api from 2.3 to 3.0   # its current version and its target
@@ -121,6 +129,10 @@ Your file still lists the avoided releases, so advice allows for them in two way
   the new number from widening its range.
 - A bridge has a `none` line for a service that only avoided releases call.
 
+**A patch of the broken release may be less work than the advised bridges,** and the advice doesn't
+try one. If 200 services all need db 5 on their way, `--avoid db@5` asks for a bridge in each, where
+a db 5.0.1 would do. To try a patch, list it in the file, and run the command again.
+
 ## What's proved, and what's tested
 
 These are proved for every input:
@@ -173,7 +185,7 @@ against a separate reader and a brute-force model:
   neither calls itself, and the one that has finished lists no release between its ends.
 - That of two services, where only one calls the other and neither calls itself, the caller gets
   the bridges if that works. So does the caller in a cycle that takes one bridge, if no services
-  call each other in a circle. A bridge isn't always in the best of all possible places.
+  call each other in a circle.
 - That a required release that needs an unlisted version gets a bridge with that number, if one of
   that service's bridges could be moved there and no other required release asks for it.
 - That no bridge could be left out, that each is asked to support just what's live beside it, and
@@ -221,7 +233,7 @@ or were stopped after 100.
 With `--avoid`, a plan takes about as long as it would with those releases deleted. Avoiding 8,000
 releases of 1,000 services adds about a tenth of a second.
 
-The search never gives up, and its worst case is exponential. That shows when many ranges have
+The search for a safe order never gives up, and its worst case is exponential. That shows when many ranges have
 holes, or newer releases drop support for newer neighbors. 300 services with a hole in up to a fifth
 of their ranges took 30 seconds. With ranges drawn at random, fleets of as few as 20 services with
 up to 30 releases were stopped after two minutes.

@@ -5,6 +5,10 @@ import ./fleets { Fleet, Pin, Release, Upgrade }
 import ./search { Outcome }
 import ./stops
 
+// The most upgrades that one search for an order without some demand may consider. README.md states
+// this bound. A few such searches are exponential even in fleets that are otherwise quick to plan.
+const effort_limit = 1_000_000
+
 // A bridge has to work with another release, which takes a wider range in one of the two.
 data Demand { bridge: Pin, other: Pin }
 
@@ -33,7 +37,7 @@ pub fn Trimmer.new(fleet: Fleet, take bridges: List<Pin>) -> Trimmer {
     else panic("the sites break every deadlock")
 
   var trimmer = Trimmer { bridges, order }
-  trimmer.drop_needless(edit clashes, demands, edit known)
+  trimmer.drop_needless(edit clashes, demands, edit known, Int.max_value())
   trimmer.order = stops.without_needless(clashes, trimmer.order)
   trimmer
 }
@@ -51,7 +55,12 @@ pub fn Trimmer.trim(edit self, take fleet: Fleet) {
   for demand in widenings { clashes.remove(demand.bridge, demand.other) }
 
   before = copy @order
-  @drop_needless(edit clashes, hardest_first(clashes, @bridges, widenings), edit known)
+  @drop_needless(
+    edit clashes,
+    hardest_first(clashes, @bridges, widenings),
+    edit known,
+    effort_limit,
+  )
 
   // A bridge only takes on a new call to spare a widening. An order that was changed for that took
   // no care over what the bridges call, so those calls are all chosen afresh.
@@ -66,7 +75,9 @@ pub fn Trimmer.trim(edit self, take fleet: Fleet) {
     }
   }
 
-  @drop_needless(edit clashes, hardest_first(clashes, @bridges, calls), edit known)
+  // A search that was given up may have left dead ends that would slow all of the next ones.
+  known.clear()
+  @drop_needless(edit clashes, hardest_first(clashes, @bridges, calls), edit known, effort_limit)
   @order = stops.without_needless(clashes, @order)
 }
 
@@ -89,12 +100,13 @@ fn hardest_first(clashes: Clashes, bridges: [Pin], demands: [Demand]) -> List<De
 }
 
 // Makes a clash of each demand in turn, unless that leaves no order. More clashes can't bring an
-// order back, so those that are left are all needed.
+// order back, so those that are left are all needed, apart from any whose search was given up.
 fn Trimmer.drop_needless(
   edit self,
   edit clashes: Clashes,
   demands: [Demand],
   edit known: List<DeadEnd>,
+  max_effort: Int,
 ) {
   for demand in demands {
     clashes.add(demand.bridge, demand.other)
@@ -103,27 +115,35 @@ fn Trimmer.drop_needless(
     pair = (demand.bridge.service, demand.other.service)
     suspects = @suspects_by_demand.get(demand) else @suspects_by_pair.get(pair) else []
     known_before = known.size
-    match order_for_all(clashes, pair, suspects, edit known) {
-      :found(without) => @order = without
-      :impossible(end) => {
-        @suspects_by_demand[demand] = end.services()
-        @suspects_by_pair[pair] = end.services()
-        clashes.remove(demand.bridge, demand.other)
-        learned = known.split_off(known_before)
-        known.append(learned.filter(other => is_worth_keeping(clashes, other, demand)))
-      }
+    outcome = order_for_all(clashes, pair, suspects, edit known, max_effort)
+    if outcome is some(:found(without)) {
+      @order = without
+      continue
     }
+
+    if outcome is some(:impossible(end)) {
+      @suspects_by_demand[demand] = end.services()
+      @suspects_by_pair[pair] = end.services()
+    }
+
+    clashes.remove(demand.bridge, demand.other)
+
+    // Dead ends with required releases are the ones that each search would have to learn again. If
+    // this one was given up, the next may get further with the others too.
+    learned = known.split_off(known_before).filter(end => not may_rely_on(end, demand))
+    known.append(learned.filter(end => outcome is none or has_required(clashes, end)))
   }
 }
 
-// A dead end may have relied on the demand's clash if both of its releases can still run there. Of
-// the others, those with required releases are the ones that each search would have to learn again.
-fn is_worth_keeping(clashes: Clashes, end: DeadEnd, demand: Demand) -> Bool {
-  may_rely = [demand.bridge, demand.other].all(pin => {
+// A dead end only holds because of a demand's clash if both of its releases can still run there.
+fn may_rely_on(end: DeadEnd, demand: Demand) -> Bool {
+  [demand.bridge, demand.other].all(pin => {
     end.spans.any(span => span.service == pin.service and span.low <= pin.release)
   })
+}
 
-  not may_rely and end.spans.any(span => not clashes.required[span.service].is_empty())
+fn has_required(clashes: Clashes, end: DeadEnd) -> Bool {
+  end.spans.any(span => not clashes.required[span.service].is_empty())
 }
 
 // If a few services are stuck by themselves, that's far quicker to learn without the others. So
@@ -134,17 +154,19 @@ fn order_for_all(
   pair: (Int, Int),
   suspects: [Int],
   edit known: List<DeadEnd>,
-) -> Outcome {
+  max_effort: Int,
+) -> Outcome? {
+  var effort = max_effort
   both = Set.of([pair.0, pair.1]).keys()
   shared = clashes.neighbors[pair.0].intersection(clashes.neighbors[pair.1]).keys()
   likely = if suspects.is_empty() { both[..] } else { suspects }
   groups = [copy both, (copy both) + shared, copy likely, with_required_neighbors(clashes, likely)]
   for group in Set.of(groups.sorted_by(members => members.size)) {
-    outcome = search.find_order(clashes, group, edit known)
+    outcome = try search.try_order(clashes, group, edit known, edit effort)
     if outcome is :impossible(_) { return outcome }
   }
 
-  search.find_order(clashes, clashes.services(), edit known)
+  search.try_order(clashes, clashes.services(), edit known, edit effort)
 }
 
 // It may take a neighbor's required release to hold these services back. One that most of the fleet

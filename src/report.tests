@@ -345,6 +345,24 @@ test "larger fleets with required releases get an answer" {
   }
 }
 
+// It's exponential to show that the widening that closes this ring is needed.
+test "advice comes in time, and works, when a search for less of it is given up" {
+  set_time_limit(120s)
+  db = "service db from 1 to 5\n" + List.filled_by(5, at => "release {at + 1}\n").join("")
+  var ring = ""
+  for service in 0..24 {
+    ring.add("service s{service} from 1 to 5\n")
+    for release in 1..=5 {
+      ring.add("release {release}\ncalls db {release}.x\n")
+      ring.add("calls s{(service + 1) % 24} >={release - 1} <{release + 1}\n")
+    }
+  }
+
+  report = report_for(ring + db)
+  read_back.expect_order_works(listings.read(ring + db), report)
+  expect report.count("Widen") == 1
+}
+
 // These are too large for the model, but `plan` panics unless each answer passes its proved check.
 test "larger fleets get an answer" (seed: Int) {
   set_time_limit(120s)

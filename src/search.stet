@@ -16,6 +16,18 @@ pub type Outcome = found(List<Upgrade>) | impossible(DeadEnd)
 // Orders the upgrades of `members`, as if there were no other services. It uses the `known` dead
 // ends and adds those that it finds. They hold for as long as no clash is removed.
 pub fn find_order(clashes: Clashes, members: [Int], edit known: List<DeadEnd>) -> Outcome {
+  var effort = Int.max_value()
+  try_order(clashes, members, edit known, edit effort) else panic("no search lasts that long")
+}
+
+// Like `find_order`, but each upgrade that it considers at a dead end takes one from `effort`. If
+// that runs out, it gives up.
+pub fn try_order(
+  clashes: Clashes,
+  members: [Int],
+  edit known: List<DeadEnd>,
+  edit effort: Int,
+) -> Outcome? {
   loop {
     var search = Search(clashes, members, known)
     search.advance(members)
@@ -23,13 +35,16 @@ pub fn find_order(clashes: Clashes, members: [Int], edit known: List<DeadEnd>) -
       return :found(search.order)
     }
 
-    end = widening.dead_end_around(search.barriers, search.state, members, search.order)
+    (end, considered_count) =
+      widening.dead_end_around(search.barriers, search.state, members, search.order)
     known.push(copy end)
     if end.spans.all(span => span.low == 0) { return :impossible(end) }
+    effort -= considered_count
+    if effort < 0 { return none }
 
     // These services may be stuck by themselves, which is far quicker to learn without the others.
     if end.spans.size < members.size {
-      outcome = find_order(clashes, end.services(), edit known)
+      outcome = try try_order(clashes, end.services(), edit known, edit effort)
       if outcome is :impossible(_) { return outcome }
     }
   }

@@ -4,13 +4,14 @@ import ./barriers { Barriers, Region, Worklist }
 import ./dead_ends { DeadEnd, Span }
 import ./fleets { Pin, Upgrade }
 
-// `order` is how the members came to `standstill`, which is short of their targets.
+// `order` is how the members came to `standstill`, which is short of their targets. It also returns
+// how many upgrades it had to consider, which is most of a search's work.
 pub fn dead_end_around(
   barriers: Barriers,
   standstill: Region,
   members: [Int],
   order: [Upgrade],
-) -> DeadEnd {
+) -> (DeadEnd, Int) {
   held_count = members.count(service => barriers.is_held(standstill.span(service)))
   var trap = Trap { barriers, region: standstill, held_count }
 
@@ -33,7 +34,7 @@ pub fn dead_end_around(
     }
   }
 
-  trap.dead_end(members)
+  (trap.dead_end(members), trap.considered_count)
 }
 
 // A region that no upgrade can leave. `held_count` of its services can't reach their targets.
@@ -42,6 +43,7 @@ type Trap {
   region: Region,
   held_count: Int,
   linchpins: Set<Int> = Set(),  // Freeing any of these services is known to free them all.
+  considered_count: Int = 0,
 }
 
 // Widens one span, and takes in every upgrade that's then open. If that would free all the
@@ -59,6 +61,7 @@ fn Trap.close_again(edit self, widened: Int, edit replaced: List<Span>) -> Bool 
   var pending = Worklist()
   @barriers.wake(@region, widened, edit pending)
   while pending.pop() is some(service) {
+    @considered_count += @barriers.clashes.target(service) - @region.span(service).high
     high = @barriers.farthest_open(@region, service) else continue
     if high == @barriers.clashes.target(service) and @linchpins.has(service) { return false }
     replaced.push(@swap_in(Span { ..@region.span(service), high }))
