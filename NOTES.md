@@ -72,12 +72,13 @@
 - The next patch after 1.4 is 1.4.1, and after 1.4.1.7 it's 1.4.1.8. If that isn't below the next
   release, the bridge gets more numbers, as in 1.4.0.1.
 - A bridge's place is chosen as if avoided releases weren't listed. So is the rest of the advice,
-  unless a bridge would get an avoided number. It then gets the next patch that isn't avoided, unless
-  more of its callers admit another such number, and the order and ranges are those for that number.
+  unless a bridge would get an avoided number. It then gets the next patch that isn't avoided,
+  unless more of its callers admit another such number, and the order and ranges are those for that
+  number.
 - If a required release needs a version that its callee doesn't list, the callee's bridge goes
-  between the releases where that version belongs, if its range admits one there. It stays in another
-  stretch only if it's needed there. If required releases ask for different places in one stretch, it
-  goes where the most do, and the others are widened.
+  between the releases where that version belongs, if its range admits one there. It stays in
+  another stretch only if it's needed there. If required releases ask for different places in one
+  stretch, it goes where the most do, and the others are widened.
 - If one range is widened for several bridges, each bridge's advice adds its own number to the range
   that the earlier advice left.
 - A bridge's ranges list just the versions that are live beside it in the order that's printed.

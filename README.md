@@ -192,7 +192,8 @@ against a separate reader and a brute-force model:
   that no other number would suit more of its callers.
 - That no version that's added to a listed release's range could be left out, given the same bridges
   and the other widenings, whatever the bridges then call.
-- That no version that a bridge has to call could be left out, given the rest of the advice.
+- That no version that a bridge has to call could be left out, given the rest of the advice. The
+  files in these two tests are too small to reach the bound on trimming.
 - That no stop could be skipped while the other upgrades stay as they are.
 - That avoiding releases leaves the others in order, and gives the same report as deleting them,
   apart from the two differences in bridges above. That no order runs an avoided release from
@@ -207,12 +208,12 @@ out bridges takes longer, and nothing is printed until it's done:
 
 | Stuck fleet | Time |
 |-|-|
-| 200 services with up to ten releases, of which 70 need bridges | 1 or 2 seconds |
+| 200 services with up to ten releases, of which 70 need bridges | 1 to 4 seconds |
 | 300 services that each need a bridge to one database | 1 or 2 seconds |
 | 1,000 services that each need one | 20 to 90 seconds |
-| 1,000 services with ten releases, which all wait in one cycle | 40 seconds |
-| 20 services with 100 releases, which all wait in one cycle | 8 seconds |
-| 10 services with 300 releases, likewise | 80 seconds |
+| 1,000 services with ten releases, which all wait in one cycle | 45 seconds |
+| 20 services with 100 releases, which all wait in one cycle | 10 seconds |
+| 10 services with 300 releases, likewise | 2 minutes |
 
 These have 200 services with up to ten releases, of which a quarter are required:
 
@@ -221,10 +222,10 @@ These have 200 services with up to ten releases, of which a quarter are required
 | Five calls each, with a safe order | 0.2 seconds |
 | Five releases and two calls each that have to match exactly, which takes 224 bridges | 1 second |
 | Five calls each, which all wait in one cycle, and take 15 bridges | 3 seconds |
-| Three calls each, with ranges of mixed widths, which take about 125 bridges | 6 to 10 seconds |
-| All tied to one database's major version, which takes 585 bridges | 7 seconds |
-| Five calls each that have to match exactly, which takes 493 bridges | 10 seconds |
-| All tied to one database, and waiting in a cycle too | 35 seconds |
+| Three calls each, with ranges of mixed widths, which take 125 to 200 bridges | 5 to 25 seconds |
+| All tied to one database's major version, which takes 585 bridges | 8 seconds |
+| Five calls each that have to match exactly, which takes 493 bridges | 12 seconds |
+| All tied to one database, and waiting in a cycle too | 20 seconds |
 
 Required releases make the hard cases below harder. Stuck fleets of that size with narrow ranges on
 three to five random neighbors, in which newer releases often drop newer neighbors, took 40 seconds,
@@ -233,7 +234,7 @@ or were stopped after 100.
 With `--avoid`, a plan takes about as long as it would with those releases deleted. Avoiding 8,000
 releases of 1,000 services adds about a tenth of a second.
 
-The search for a safe order never gives up, and its worst case is exponential. That shows when many ranges have
-holes, or newer releases drop support for newer neighbors. 300 services with a hole in up to a fifth
-of their ranges took 30 seconds. With ranges drawn at random, fleets of as few as 20 services with
-up to 30 releases were stopped after two minutes.
+The search for a safe order never gives up, and its worst case is exponential. That shows when many
+ranges have holes, or newer releases drop support for newer neighbors. 300 services with a hole in
+up to a fifth of their ranges took 30 seconds. With ranges drawn at random, fleets of as few as 20
+services with up to 30 releases were stopped after two minutes.

@@ -55,6 +55,10 @@ fleet 200 2 1 0 0 | expect_plan 1 100 '^Bridge release needed'
 # Each of 400 services is tied to the database's major version, so each needs a bridge.
 fleet 400 5 0 0 0 | with_database 5 | expect_plan 1 400 '^Bridge release needed'
 
+# If they also call each other in a ring, each can stop at its bridge until its callee has moved, and
+# only the range that closes the ring is widened.
+fleet 300 5 1 1 1 | with_database 5 | expect_plan 1 1 '^  Widen'
+
 # A stuck fleet gets its advice in time whether it has many services, calls or releases, whichever
 # way its services wait, and whether or not they all share a database.
 for size in '300 5 2' '150 10 5' '20 50 2'; do
