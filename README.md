@@ -45,6 +45,7 @@ gains them one at a time, so follow the advice from the top.
 
 A bridge is asked to call only the versions that no order can do without, given the rest of the
 advice. The advice needn't have the fewest bridges or upgrades, or the best of all possible places.
+No bridge is added only to spare a widening, even that of a required release.
 
 **One bound limits that trimming.** Each search for an order without one widening, or without one
 version that a bridge calls, is given up once it has considered a million upgrades at its dead ends.

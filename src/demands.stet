@@ -43,7 +43,7 @@ pub fn Trimmer.new(fleet: Fleet, take bridges: List<Pin>) -> Trimmer {
 }
 
 // Leaves just the demands that are needed, for the numbers that the bridges have in this fleet.
-// Widenings go first, while the bridges may call anything. These are rules 12 and 13 of NOTES.md.
+// Widenings go first, while the bridges may call anything. This is rule 9 of NOTES.md.
 pub fn Trimmer.trim(edit self, take fleet: Fleet) {
   // Every order runs every bridge. With a mark, a search of just a few services knows that too.
   for bridge in @bridges {

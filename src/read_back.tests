@@ -143,7 +143,7 @@ pub fn expect_order_works(listing: Listing, report: Str) -> ignorable (Listing, 
   (amended, bridges)
 }
 
-// Carries out a printed order, and expects rules 1, 2, 9 and 11 of NOTES.md to hold. Returns what's
+// Carries out a printed order, and expects rules 1, 2 and 8 of NOTES.md to hold. Returns what's
 // live during each upgrade.
 fn replay(listing: Listing, rows: [Str], bridges: [Label]) -> ignorable List<List<Label>> {
   var state = listing.current(), periods = List<List<Label>>()
@@ -257,8 +257,8 @@ fn expect_best_number(unedited: Listing, bridge: Label, listed: [Label]) {
 
 fn stopped_at(group: Str) -> List<Label> { labels_after(group, "Upgrades come to a stop at ") }
 
-// Expects rules 4 and 10 of NOTES.md to hold of one printed group, and returns the services in its
-// cycle, if it has one.
+// Expects rule 4 of NOTES.md to hold of one printed group, and returns the services in its cycle,
+// if it has one.
 fn expect_stuck(listing: Listing, group: Str) -> List<Text> {
   (world, lines, state) = (listing.world(), group.lines(), stopped_at(group))
   members = state.map(label => listing.position(label.service))

@@ -65,7 +65,7 @@ pub spec fn stops_at(order: [Upgrade], service: Int, release: Int) -> Bool {
   any upgrade in order { upgrade.service == service and upgrade.to == release }
 }
 
-// Rule 9 of NOTES.md.
+// Rule 8 of NOTES.md, for required releases.
 pub spec fn runs_all_required(fleet: Fleet, order: [Upgrade]) -> Bool {
   every service in 0..fleet.services.size {
     every release in 0..fleet.services[service].releases.size {
@@ -74,7 +74,7 @@ pub spec fn runs_all_required(fleet: Fleet, order: [Upgrade]) -> Bool {
   }
 }
 
-// Rules 1, 2 and 9 of NOTES.md.
+// Rules 1 and 2 of NOTES.md, and rule 8 for required releases.
 pub spec fn is_safe(fleet: Fleet, order: [Upgrade]) -> Bool {
   (every done in 0..order.size + 1 { is_supported_at(fleet, order, done) })
     and (every done in 0..order.size { moves_forward_at(fleet, order, done) })
@@ -178,8 +178,8 @@ pub fn check_order(fleet: Fleet, order: [Upgrade]) -> Bool {
   every service in 0..state.size { state[service] == fleet.target(service) }
 }
 
-// Rule 11 of NOTES.md. The order is for `planned`, which is the fleet with any bridges. Releases
-// are compared by number, since that's all that the user is told.
+// Rule 8 of NOTES.md, for avoided releases. The order is for `planned`, which is the fleet with any
+// bridges. Releases are compared by number, since that's all that the user is told.
 pub spec fn runs_none_avoided(fleet: Fleet, planned: Fleet, order: [Upgrade]) -> Bool {
   every service, listed in fleet.services {
     every avoided in listed.avoided {
