@@ -6,10 +6,14 @@ const stuck: [u8] = embed "../examples/stuck.rollout"
 
 fn with_tool(scene: fn()) { scenarios.run(main, autostart: false, scene) }
 
-fn expect_report(input: [u8], exit_code: u8, stdout: Str) {
+fn avoid_options(values: [Str]) -> Text { values.map(value => "--avoid '{value}' ").join("") }
+
+// Expects the command to print just this report for the file, with an --avoid for each `avoided`.
+pub fn expect_report(input: [u8], exit_code: u8, stdout: Str, avoided: [Str] = []) {
   with_tool(() => {
     scenarios.write_file("in", input)
-    expect run_command("in") == CommandResult { exit_code, stdout: stdout + "\n" }
+    expect run_command(avoid_options(avoided) + "in")
+      == CommandResult { exit_code, stdout: stdout + "\n" }
   })
 }
 
@@ -660,6 +664,7 @@ test "reads standard input" with scenarios {
   with_tool(() => {
     expect run_command("-", input: "service db at 14\nrelease 14")
       == CommandResult { stdout: "Nothing to upgrade: every service is at its target.\n" }
+    expect run_avoiding("api@2.6") == CommandResult { stdout: order_through("2.5") + "\n" }
   })
 }
 
@@ -749,25 +754,21 @@ const two_ways = """
   """
 
 fn run_avoiding(values: Str, input: Str = two_ways) -> CommandResult {
-  run_command(values.split(' ').map(value => "--avoid '{value}' ").join("") + "-", input)
+  run_command(avoid_options(values.split(' ').list()) + "-", input)
 }
 
-fn order_through(stop: Str) -> CommandResult {
-  stdout = """
+fn order_through(stop: Str) -> Text {
+  """
     Safe order, 3 upgrades:
       1.  api  2.3 -> {stop}    (intermediate stop)
       2.  db   14.9 -> 15.2
       3.  api  {stop} -> 3.0
-
     """
-  CommandResult { stdout }
 }
 
 test "--avoid gives another order if there is one" with scenarios {
-  with_tool(() => {
-    expect run_avoiding("api@2.6") == order_through("2.5")
-    expect run_avoiding("api@2.5.0 db@16 api@2.0 api@2.5") == order_through("2.6")
-  })
+  expect_report(two_ways, 0, order_through("2.5"), ["api@2.6"])
+  expect_report(two_ways, 0, order_through("2.6"), ["api@2.5.0", "db@16", "api@2.0", "api@2.5"])
 }
 
 test "--avoid gives the usual advice if no order is left" with scenarios {
@@ -789,13 +790,11 @@ test "--avoid gives the usual advice if no order is left" with scenarios {
       1.  api  2.3 -> 2.3.1  (bridge)
       2.  db   14.9 -> 15.2
       3.  api  2.3.1 -> 3.0
-
     """
-  with_tool(() => {
-    expect run_avoiding("api@2.5 api@2.6") == CommandResult { exit_code: 1, stdout }
-    expect run_avoiding("api@2.3.1 api@2.6", two_ways.replace("2.5", "2.3.1"))
-      == CommandResult { exit_code: 1, stdout: stdout.replace("2.3.1", "2.3.2") }
-  })
+  expect_report(two_ways, 1, stdout, ["api@2.5", "api@2.6"])
+
+  with_patch = two_ways.replace("2.5", "2.3.1")
+  expect_report(with_patch, 1, stdout.replace("2.3.1", "2.3.2"), ["api@2.3.1", "api@2.6"])
 }
 
 test "the order changes to spare a widening for a renumbered bridge" with scenarios {
@@ -836,11 +835,8 @@ test "the order changes to spare a widening for a renumbered bridge" with scenar
       2.  db   1 -> 2
       3.  api  1.0.2 -> 2
       4.  web  1 -> 2
-
     """
-  with_tool(() => {
-    expect run_avoiding("api@1.0.1", input) == CommandResult { exit_code: 1, stdout }
-  })
+  expect_report(input, 1, stdout, ["api@1.0.1"])
 }
 
 fn refusal(value: Str, reason: Str) -> CommandResult {
