@@ -1,7 +1,7 @@
 import random
 import ./fleet_file
 import ./model
-import ./obstacles
+import ./runnable { runnable_fleet }
 
 test "the chosen services are enough, and none could be left out" {
   for seed in 0..2000 {
@@ -49,8 +49,8 @@ test "the service that's called only gets a bridge if its caller's wouldn't be e
     (caller, called) = (seed % 2, 1 - seed % 2)
     for edit calls in world.services[called] { calls.clear() }
     for edit calls in world.services[caller] { calls.retain((callee, _) => callee == called) }
-    fleet = fleet_file.parse(world.file())
-    if not obstacles.find(fleet).is_empty() or world.has_safe_order() { continue }
+    fleet = runnable_fleet(world) else continue
+    if world.has_safe_order() { continue }
 
     everywhere = List.filled_by(world.services[caller].size - 1, release => (caller, release))
     is_enough = world.with_bridges(everywhere).has_safe_order()
@@ -81,8 +81,7 @@ test "a service doesn't get the bridge if one for its caller in the cycle would 
   var cycle_count = 0
   for seed in 0..10000 {
     world = layered_world(seed, marks)
-    fleet = fleet_file.parse(world.file())
-    if not obstacles.find(fleet).is_empty() { continue }
+    fleet = runnable_fleet(world) else continue
     table = Clashes(fleet)
     Choice { deadlocks: found, sites } = choose(fleet, table, [])
     ([deadlock], [site]) = (found, sites) else continue

@@ -1,14 +1,12 @@
-import ./fleet_file
 import ./model
-import ./obstacles
+import ./runnable { runnable_fleet }
 
 test "the group is stuck by itself, needs every member for that, and waits in its cycle" {
   marks = each(0.0, 0.5)
   var cycle_sizes = Set<Int>()
   for seed in 0..3000 {
     world = model.random_world(seed, marks: marks)
-    fleet = fleet_file.parse(world.file())
-    if not obstacles.find(fleet).is_empty() { continue }
+    fleet = runnable_fleet(world) else continue
     table = Clashes(fleet)
     var known = List<DeadEnd>()
     deadlock = find(table, table.services(), edit known) else continue
@@ -51,8 +49,7 @@ test "a release that's said to be blocked by a neighbor's one upgrade can't run 
       for edit calls in world.services[service] { calls.retain((callee, _) => callee != service) }
     }
 
-    fleet = fleet_file.parse(world.file())
-    if not obstacles.find(fleet).is_empty() { continue }
+    fleet = runnable_fleet(world) else continue
     table = Clashes(fleet)
     var known = List<DeadEnd>()
     deadlock = find(table, table.services(), edit known) else continue

@@ -5,6 +5,7 @@ import ./fleet_file
 import ./listings { Label, Listing }
 import ./model
 import ./read_back { Answer }
+import ./runnable { with_runnable_marks }
 
 fn report_for(file: Str, avoided: [Text] = []) -> Text {
   fleet = avoidance.without(fleet_file.parse(file), avoided)
@@ -257,15 +258,6 @@ test "a bridge says 'none' for a service that only an avoided release calls" {
   report = report_for(file, ["api@1.5"])
   expect report.contains("release 1.0.1\n      calls db 1 || 2\n      calls cache none\n\n")
   expect report_for(follow_advice(file, report), ["api@1.5"]).starts_with("Safe order")
-}
-
-// Most larger worlds with marks have a release that can never run, so those marks are taken off.
-fn with_runnable_marks(take world: model.World) -> Text {
-  for obstacle in obstacles.find(fleet_file.parse(world.file())) {
-    _ = world.marked.swap_remove((obstacle.required.service, obstacle.required.release))
-  }
-
-  world.file()
 }
 
 test "the report is true of long rollouts with many stretches" {

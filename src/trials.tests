@@ -1,15 +1,14 @@
 import random
-import ./fleet_file
 import ./model
-import ./obstacles
+import ./runnable { runnable_fleet }
 
 test "a trial is stuck just when the model is, as bridges come and go" {
   set_time_limit(120s)
   var stuck_count = 0, freed_count = 0
   for seed in 0..1000 {
     world = model.random_world(seed, max_services: 4, marks: 0.5)
-    fleet = fleet_file.parse(world.file())
-    if not obstacles.find(fleet).is_empty() or world.has_safe_order() { continue }
+    fleet = runnable_fleet(world) else continue
+    if world.has_safe_order() { continue }
 
     table = Clashes(fleet)
     gaps = table.services().flat_map(service => table.gaps(service))
