@@ -18,27 +18,41 @@ test "the chosen services are enough, and none could be left out" {
   }
 }
 
-// Each of the service's two releases works only with the same release of those that it calls.
-fn lockstep(name: Str, callees: [Str]) -> Text {
-  var text = "service {name} from 1 to 2\n"
-  for release in 1..=2 {
-    text.add("release {release}\n")
-    for callee in callees { text.add("calls {callee} {release}.x\n") }
+// Each release is its version, any mark, and after a colon its range for each of the `callees`.
+fn rollout(name: Str, callees: [Str], releases: [Str]) -> Text {
+  var text = "service {name} from 1 to {releases.size}\n"
+  for release in releases {
+    (version, range) = release.cut(':')
+    text.add("release {version}\n")
+    if range is some(words) {
+      for callee in callees { text.add("calls {callee} {words}\n") }
+    }
   }
 
   text
 }
 
-fn summary(file: Str) -> (Int, List<Text>) {
+// `sites` names the releases that the bridges follow.
+data Summary { deadlock_count: Int, sites: List<Text> }
+
+fn summary(file: Str) -> Summary {
   fleet = fleet_file.parse(file)
   choice = choose(fleet, Clashes(fleet), [])
-  (choice.deadlocks.size, choice.sites.map(site => copy fleet.services[site.service].name).sorted())
+  Summary {
+    deadlock_count: choice.deadlocks.size,
+    sites: choice.sites
+      .map(site => "{fleet.services[site.service].name} {fleet.release(site).version.text}")
+      .sorted(),
+  }
 }
 
 test "callers are preferred, and then the service that's in the most deadlocks" {
-  spokes = lockstep("a", ["hub"]) + lockstep("b", ["hub"])
-  expect summary(lockstep("hub", []) + spokes) == (2, ["a", "b"])
-  expect summary(spokes + lockstep("hub", ["a", "b"])) == (2, ["hub"])
+  lockstep = ["1: 1.x", "2: 2.x"]
+  spokes = rollout("a", ["hub"], lockstep) + rollout("b", ["hub"], lockstep)
+  expect summary(rollout("hub", [], lockstep) + spokes)
+    == Summary { deadlock_count: 2, sites: ["a 1", "b 1"] }
+  expect summary(spokes + rollout("hub", ["a", "b"], lockstep))
+    == Summary { deadlock_count: 2, sites: ["hub 1"] }
 }
 
 test "the service that's called only gets a bridge if its caller's wouldn't be enough" {
@@ -102,37 +116,17 @@ test "a service doesn't get the bridge if one for its caller in the cycle would 
   expect cycle_count > 300
 }
 
-// Each release is its version, any mark, and after a colon its range for `callee`.
-fn rollout(name: Str, callee: Str, releases: [Str]) -> Text {
-  var text = "service {name} from 1 to {releases.size}\n"
-  for release in releases {
-    (version, range) = release.cut(':')
-    text.add("release {version}\n")
-    if range is some(words) { text.add("calls {callee} {words}\n") }
-  }
-
-  text
-}
-
-// The releases that the bridges follow.
-fn sites_in(file: Str) -> List<Text> {
-  fleet = fleet_file.parse(file)
-  choose(fleet, Clashes(fleet), []).sites
-    .map(site => "{fleet.services[site.service].name} {fleet.release(site).version.text}")
-    .sorted()
-}
-
 test "the caller in a cycle gets the bridge, however the services are listed" {
-  db = rollout("db", "", ["1", "2"])
-  api = rollout("api", "db", ["1: 1", "2: 2", "3: 1 || 2"])
-  web = rollout("web", "api", ["1: <=2", "2: >=2"])
+  db = rollout("db", [], ["1", "2"])
+  api = rollout("api", ["db"], ["1: 1", "2: 2", "3: 1 || 2"])
+  web = rollout("web", ["api"], ["1: <=2", "2: >=2"])
   (first, second, third) = each((db, api, web), (api, web, db), (web, db, api))
-  expect sites_in(each(first + second + third, third + second + first)) == ["api 1"]
+  expect summary(each(first + second + third, third + second + first)).sites == ["api 1"]
 }
 
 test "of two that call each other, the one whose range is in the way gets the bridge" {
   mark = each("", " required")
-  db = rollout("db", "api", ["1: *", "2{mark}: *", "3: *"])
+  db = rollout("db", ["api"], ["1: *", "2{mark}: *", "3: *"])
   api = """
     service api from 1 to 3
       release 1
@@ -146,31 +140,31 @@ test "of two that call each other, the one whose range is in the way gets the br
         calls api *
 
     """
-  expect sites_in(each(db + api, api + db)) == ["api 1"]
+  expect summary(each(db + api, api + db)).sites == ["api 1"]
 }
 
 test "a caller's bridge goes where it's needed, even beyond where the group comes to a stop" {
-  api = rollout("api", "db", ["1: *", "2 required: 1", "3: 1", "4: 2"])
-  expect sites_in(rollout("db", "", ["1", "2"]) + api) == ["api 3"]
+  api = rollout("api", ["db"], ["1: *", "2 required: 1", "3: 1", "4: 2"])
+  expect summary(rollout("db", [], ["1", "2"]) + api).sites == ["api 3"]
 }
 
 test "a service that's a caller in one stretch isn't given its own caller's bridge in another" {
-  db = rollout("db", "", ["1", "2"])
-  api = rollout("api", "db", ["1: 1", "2 required: 2", "3: 2"])
-  web = rollout("web", "api", ["1: <3", "2: 3"])
-  expect sites_in(each(db + api + web, web + api + db)) == ["api 1", "web 1"]
+  db = rollout("db", [], ["1", "2"])
+  api = rollout("api", ["db"], ["1: 1", "2 required: 2", "3: 2"])
+  web = rollout("web", ["api"], ["1: <3", "2: 3"])
+  expect summary(each(db + api + web, web + api + db)).sites == ["api 1", "web 1"]
 }
 
 test "a bridge goes to the stretch that a required release needs, if either would do" {
-  db = rollout("db", "", ["1", "2 required", "3"])
-  api = rollout("api", "db", ["1: *", "2 required: 99", "3: *"])
-  web = rollout("web", "db", ["1: *", "2 required: 2.5", "3: *"])
-  expect sites_in(each(db + api + web, web + api + db)) == ["db 2"]
+  db = rollout("db", [], ["1", "2 required", "3"])
+  api = rollout("api", ["db"], ["1: *", "2 required: 99", "3: *"])
+  web = rollout("web", ["db"], ["1: *", "2 required: 2.5", "3: *"])
+  expect summary(each(db + api + web, web + api + db)).sites == ["db 2"]
 }
 
 test "the service that's called gets its bridge where the missing version belongs" {
   mark = each("", " required")
-  db = rollout("db", "", ["1", "2{mark}", "3{mark}", "4", "5"])
-  api = rollout("api", "db", ["1: *", "2 required: 2.5", "3: *"])
-  expect sites_in(db + api) == ["db 2"]
+  db = rollout("db", [], ["1", "2{mark}", "3{mark}", "4", "5"])
+  api = rollout("api", ["db"], ["1: *", "2 required: 2.5", "3: *"])
+  expect summary(db + api).sites == ["db 2"]
 }
