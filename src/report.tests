@@ -50,37 +50,11 @@ test "the report is true for any seed" (seed: Int) {
   read_back.expect_true(file, report_for(file))
 }
 
-fn find_line(lines: [Text], from: Int, start: Str) -> Int {
-  from
-    + (lines[from..].find_where(line => "{line} ".starts_with("{start} "))
-      else panic("no such line"))
-}
-
-// Edits a model's file as a reader of the report would.
-fn follow_advice(file: Str, report: Str) -> Text {
-  var lines = file.lines().map(line => copy line), at = 0
-  for advice in report.lines() {
-    match advice.words().list() {
-      ["Bridge", "release", "needed:", service, ..] =>
-        at = find_line(lines, 0, "service {service}") + 1
-      ["Widen", "the", "range", "of", service, release, ..] =>
-        at = find_line(lines, find_line(lines, 0, "service {service}"), "release {release}") + 1
-      ["release", _] => {
-        lines.insert(at, advice.trim())
-        at += 1
-      }
-      ["calls", callee, ..] => {
-        size = lines[at..].find_where(line => not line.starts_with("calls")) else (lines.size - at)
-        match lines[at..at + size].find_where(line => line.starts_with("calls {callee} ")) {
-          some(offset) => lines[at + offset] = advice.trim()
-          none => lines.insert(at, advice.trim())
-        }
-      }
-      else => {}
-    }
-  }
-
-  lines.join("\n")
+// Expects the report's order to work, and the file to have a safe order once it's edited as
+// advised.
+fn expect_advice_works(listing: Listing, report: Str, avoided: [Text] = []) {
+  (amended, _) = read_back.expect_order_works(listing, report)
+  expect report_for(amended.file(), avoided).starts_with("Safe order")
 }
 
 test "following the printed advice makes the rollout go through" {
@@ -92,7 +66,7 @@ test "following the printed advice makes the rollout go through" {
     report = report_for(file)
     if marks > 0.0 and report.contains("can never run") { continue }
     if not report.starts_with("No safe order") { continue }
-    expect report_for(follow_advice(file, report)).starts_with("Safe order")
+    expect_advice_works(listings.read(file), report)
     stuck_count += 1
   }
 
@@ -107,8 +81,7 @@ test "a drawn file that's edited as the advice says is accepted, and has a safe 
     file = drawn_files.random_file(seed, marks)
     report = report_for(file)
     if not report.contains("Bridge release needed") { continue }
-    (amended, _) = read_back.expect_order_works(listings.read(file), report)
-    expect report_for(amended.file()).starts_with("Safe order")
+    expect_advice_works(listings.read(file), report)
     if report.contains(" none\n") { with_none_count += 1 }
   }
 
@@ -257,7 +230,10 @@ test "a bridge says 'none' for a service that only an avoided release calls" {
     """
   report = report_for(file, ["api@1.5"])
   expect report.contains("release 1.0.1\n      calls db 1 || 2\n      calls cache none\n\n")
-  expect report_for(follow_advice(file, report), ["api@1.5"]).starts_with("Safe order")
+
+  var listing = listings.read(file)
+  listing.avoid(Label { service: "api", version: "1.5" })
+  expect_advice_works(listing, report, ["api@1.5"])
 }
 
 test "the report is true of long rollouts with many stretches" {
@@ -325,15 +301,26 @@ test "a required release gets the version that it needs, if a bridge could be mo
   expect served_count > 500
 }
 
+// These are too large for the model, but `plan` panics unless each answer passes its proved check.
+fn expect_answer_works(file: Str) {
+  (listing, report) = (listings.read(file), report_for(file))
+  if listing.current() == listing.targets() {
+    expect report.starts_with("Nothing to upgrade")
+  } else {
+    expect_advice_works(listing, report)
+  }
+}
+
+test "larger fleets get an answer" (seed: Int) {
+  set_time_limit(120s)
+  expect_answer_works(model.random_world(seed, max_services: 25, max_releases: 8).file())
+}
+
 test "larger fleets with required releases get an answer" {
   set_time_limit(120s)
   for seed in 0..100 {
-    file =
-      with_runnable_marks(model.random_world(seed, max_services: 15, max_releases: 8, marks: 0.25))
-    report = report_for(file)
-    expect not report_for(follow_advice(file, report)).starts_with("No safe order")
-    listing = listings.read(file)
-    if listing.current() != listing.targets() { read_back.expect_order_works(listing, report) }
+    world = model.random_world(seed, max_services: 15, max_releases: 8, marks: 0.25)
+    expect_answer_works(with_runnable_marks(world))
   }
 }
 
@@ -353,16 +340,6 @@ test "advice comes in time, and works, when a search for less of it is given up"
   report = report_for(ring + db)
   read_back.expect_order_works(listings.read(ring + db), report)
   expect report.count("Widen") == 1
-}
-
-// These are too large for the model, but `plan` panics unless each answer passes its proved check.
-test "larger fleets get an answer" (seed: Int) {
-  set_time_limit(120s)
-  file = model.random_world(seed, max_services: 25, max_releases: 8).file()
-  report = report_for(file)
-  expect not report_for(follow_advice(file, report)).starts_with("No safe order")
-  listing = listings.read(file)
-  if listing.current() != listing.targets() { read_back.expect_order_works(listing, report) }
 }
 
 fn values_for(avoided: [Label]) -> List<Text> {
@@ -444,8 +421,7 @@ test "bridges that were built and then avoided get replacements, which the file 
 
     var listing = copy built
     for bridge in broken { listing.avoid(bridge) }
-    (rebuilt, _) = read_back.expect_order_works(listing, report)
-    expect report_for(rebuilt.file(), values_for(broken)).starts_with("Safe order")
+    expect_advice_works(listing, report, values_for(broken))
     stuck_count += 1
   }
 
