@@ -53,7 +53,13 @@ pub fn expect_true(file: Str, report: Str, avoided: [Label] = []) -> ignorable A
 }
 
 // Even if the bridges could call anything, no order does without a version that a range gains.
-fn expect_widenings_needed(unedited: Listing, take amended: Listing, bridges: [Label]) {
+// Returns how many it tried.
+pub fn expect_widenings_needed(
+  unedited: Listing,
+  take amended: Listing,
+  bridges: [Label],
+) -> ignorable Int {
+  var tried_count = 0
   for bridge in bridges { amended.release(bridge).calls.clear() }
   for entry in unedited.services {
     for release in entry.releases {
@@ -65,14 +71,19 @@ fn expect_widenings_needed(unedited: Listing, take amended: Listing, bridges: [L
           less.release(caller).calls[callee] =
             range + gained.filter(other => other != version).join(" || ")
           expect not less.world().has_safe_order()
+          tried_count += 1
         }
       }
     }
   }
+
+  tried_count
 }
 
 // With the rest of the advice as it is, no order does without a version that the bridge calls.
-fn expect_calls_needed(amended: Listing, bridge: Label) {
+// Returns how many it tried.
+pub fn expect_calls_needed(amended: Listing, bridge: Label) -> ignorable Int {
+  var tried_count = 0
   for callee, range in amended.release(bridge).calls {
     needed = range.split_text(" || ").list()
     for version in needed {
@@ -80,8 +91,11 @@ fn expect_calls_needed(amended: Listing, bridge: Label) {
       less.release(bridge).calls[callee] =
         (needed.filter(other => other != version) + ["99"]).join(" || ")
       expect not less.world().has_safe_order()
+      tried_count += 1
     }
   }
+
+  tried_count
 }
 
 fn complaint_list(which: Str, complaints: [Text]) -> Text {

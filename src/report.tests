@@ -88,49 +88,22 @@ test "a drawn file that's edited as the advice says is accepted, and has a safe 
   expect with_none_count > 0
 }
 
-// The file with one version taken out of one range, for each version that the advice adds. A
-// bridge's ranges are compared with those of the release before it.
-fn with_less_support(listed: Listing, amended: Listing) -> List<Listing> {
-  var narrowed = List<Listing>()
-  for entry in amended.services {
-    for release in entry.releases {
-      base = listed.entry(entry.name)
-          .rollout()
-          .last_where(own => listings.numbers(own.version) <= listings.numbers(release.version))
-        else panic("a bridge follows a listed release")
-      for callee, range in release.calls {
-        base_range = base.calls.get(callee) else continue
-        versions = range.split_text(" || ").list()
-        for added in versions.filter(version => not listings.admits(base_range, version)) {
-          var less = copy amended
-          less.release(Label { service: entry.name, version: release.version }).calls[callee] =
-            (versions.filter(version => version != added) + ["99"]).join(" || ")
-          narrowed.push(less)
-        }
-      }
-    }
-  }
-
-  narrowed
-}
-
 test "the advice asks for no new support that some order could do without" {
   set_time_limit(120s)
   marks = each(0.0, 0.4)
-  var tried_count = 0
+  var widening_count = 0, call_count = 0
   for seed in 0..1000 {
     file = model.random_world(seed, marks: marks).file()
     report = report_for(file)
     if marks > 0.0 and report.contains("can never run") { continue }
     if not report.starts_with("No safe order") { continue }
     listed = listings.read(file)
-    for less in with_less_support(listed, read_back.expect_order_works(listed, report).0) {
-      expect not less.world().has_safe_order()
-      tried_count += 1
-    }
+    (amended, bridges) = read_back.expect_order_works(listed, report)
+    widening_count += read_back.expect_widenings_needed(listed, amended, bridges)
+    call_count += bridges.sum(bridge => read_back.expect_calls_needed(amended, bridge))
   }
 
-  expect tried_count > 500
+  expect widening_count > 500 and call_count > 500
 }
 
 test "a service whose old and new copies can't mix waits for itself" {
