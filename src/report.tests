@@ -7,7 +7,8 @@ import ./model
 import ./read_back { Answer }
 import ./runnable { with_runnable_marks }
 
-fn report_for(file: Str, avoided: [Text] = []) -> Text {
+// The report that the command would print, which is quicker to get without running it.
+pub fn report_for(file: Str, avoided: [Text] = []) -> Text {
   fleet = avoidance.without(fleet_file.parse(file), avoided)
   describe(fleet, planner.plan(fleet))
 }
@@ -52,7 +53,7 @@ test "the report is true for any seed" (seed: Int) {
 
 // Expects the report's order to work, and the file to have a safe order once it's edited as
 // advised.
-fn expect_advice_works(listing: Listing, report: Str, avoided: [Text] = []) {
+pub fn expect_advice_works(listing: Listing, report: Str, avoided: [Text] = []) {
   (amended, _) = read_back.expect_order_works(listing, report)
   expect report_for(amended.file(), avoided).starts_with("Safe order")
 }
@@ -88,24 +89,6 @@ test "a drawn file that's edited as the advice says is accepted, and has a safe 
   expect with_none_count > 0
 }
 
-test "the advice asks for no new support that some order could do without" {
-  set_time_limit(120s)
-  marks = each(0.0, 0.4)
-  var widening_count = 0, call_count = 0
-  for seed in 0..1000 {
-    file = model.random_world(seed, marks: marks).file()
-    report = report_for(file)
-    if marks > 0.0 and report.contains("can never run") { continue }
-    if not report.starts_with("No safe order") { continue }
-    listed = listings.read(file)
-    (amended, bridges) = read_back.expect_order_works(listed, report)
-    widening_count += read_back.expect_widenings_needed(listed, amended, bridges)
-    call_count += bridges.sum(bridge => read_back.expect_calls_needed(amended, bridge))
-  }
-
-  expect widening_count > 500 and call_count > 500
-}
-
 test "a service whose old and new copies can't mix waits for itself" {
   expect report_for("service db from 1 to 2\nrelease 1\ncalls db 1.x\nrelease 2\ncalls db 2.x")
     == """
@@ -129,19 +112,6 @@ test "a service whose old and new copies can't mix waits for itself" {
         2.  db  1.0.1 -> 2
 
       """
-}
-
-test "a bridge calls another of its own service's releases sooner than have one widened" {
-  file = """
-    service db from 1 to 3
-      release 1
-        calls db 1.x
-      release 2
-        calls db *
-      release 3
-        calls db >=2
-    """
-  expect report_for(file).contains("release 1.0.1\n      calls db 1 || 1.0.1 || 2\n\nOnce ")
 }
 
 // Only the release above the target calls ldap, and no release calls mail.
@@ -295,24 +265,6 @@ test "larger fleets with required releases get an answer" {
     world = model.random_world(seed, max_services: 15, max_releases: 8, marks: 0.25)
     expect_answer_works(with_runnable_marks(world))
   }
-}
-
-// It's exponential to show that the widening that closes this ring is needed.
-test "advice comes in time, and works, when a search for less of it is given up" {
-  set_time_limit(120s)
-  db = "service db from 1 to 5\n" + List.filled_by(5, at => "release {at + 1}\n").join("")
-  var ring = ""
-  for service in 0..24 {
-    ring.add("service s{service} from 1 to 5\n")
-    for release in 1..=5 {
-      ring.add("release {release}\ncalls db {release}.x\n")
-      ring.add("calls s{(service + 1) % 24} >={release - 1} <{release + 1}\n")
-    }
-  }
-
-  report = report_for(ring + db)
-  read_back.expect_order_works(listings.read(ring + db), report)
-  expect report.count("Widen") == 1
 }
 
 fn values_for(avoided: [Label]) -> List<Text> {
