@@ -5,7 +5,7 @@ import ./fleet_file
 import ./model
 import ./safety
 
-fn proposal_for(file: Str, avoided: [Text] = []) -> Proposal {
+pub fn proposal_for(file: Str, avoided: [Text] = []) -> Proposal {
   fleet = avoidance.without(fleet_file.parse(file), avoided)
   propose(fleet, bridge_sites.choose(fleet, Clashes(fleet), []).sites)
 }
@@ -144,35 +144,4 @@ test "a range that's widened for two bridges gains one at a time" {
   expect safety.check_order(proposal.fleet, proposal.order) and proposal.order.size == 4
   expect proposal.bridges.flat_map(bridge => bridge.widened.map(one => copy one.call.range.text))
     == ["1 || 1.0.1", "2 || 1.0.1", "2 || 1.0.1 || 2.0.1", "3 || 2.0.1"]
-}
-
-// The number of api's bridge once 1.0.1 is avoided, and what web's range has to become.
-fn bridge_under(range: Str) -> (Text, Text) {
-  file = """
-    service web at 1
-      release 1
-        calls api {range}
-    service api from 1 to 2
-      release 1
-        calls db 1
-      release 1.0.1
-        calls db 1 || 2
-      release 2
-        calls db 2
-    service db from 1 to 2
-      release 1
-      release 2
-    """
-  Proposal { fleet, bridges, .. } = proposal_for(file, ["api@1.0.1"])
-  [bridge] = bridges else panic("expected one bridge")
-  (fleet.release(bridge.pin).version.text, fleet.services[0].releases[0].calls[0].range.text)
-}
-
-test "a bridge doesn't take an avoided release's number, even if a caller admits no other" {
-  expect bridge_under("*") == ("1.0.2", "*")
-  expect bridge_under("1 || 1.0.1 || 2") == ("1.0.2", "1 || 1.0.1 || 2 || 1.0.2")
-}
-
-test "a bridge whose usual number isn't avoided keeps it" {
-  expect bridge_under("1 || >=1.0.1.5") == ("1.0.1.5", "1 || >=1.0.1.5")
 }

@@ -1,5 +1,6 @@
 // These tests run the real main on a simulated machine.
 import server/scenarios { CommandResult, run_command, start_command }
+import ./avoidance { order_through, two_ways }
 
 const shop: [u8] = embed "../examples/shop.rollout"
 const stuck: [u8] = embed "../examples/stuck.rollout"
@@ -572,109 +573,8 @@ test "an answer that nobody receives exits with 3, whatever it was" with scenari
   })
 }
 
-// Either of api 2.5 and 2.6 lets db be upgraded.
-const two_ways = """
-  service api from 2.3 to 3.0
-    release 2.0
-      calls db 13.x
-    release 2.3
-      calls db 14.x
-    release 2.5
-      calls db 14.x || 15.x
-    release 2.6
-      calls db 14.x || 15.x
-    release 3.0
-      calls db 15.x
-  service db from 14.9 to 15.2
-    release 14.9
-    release 15.2
-    release 16.0
-  """
-
 fn run_avoiding(values: Str, input: Str = two_ways) -> CommandResult {
   run_command(avoid_options(values.split(' ').list()) + "-", input)
-}
-
-fn order_through(stop: Str) -> Text {
-  """
-    Safe order, 3 upgrades:
-      1.  api  2.3 -> {stop}    (intermediate stop)
-      2.  db   14.9 -> 15.2
-      3.  api  {stop} -> 3.0
-    """
-}
-
-test "--avoid gives another order if there is one" with scenarios {
-  expect_report(two_ways, 0, order_through("2.5"), ["api@2.6"])
-  expect_report(two_ways, 0, order_through("2.6"), ["api@2.5.0", "db@16", "api@2.0", "api@2.5"])
-}
-
-test "--avoid gives the usual advice if no order is left" with scenarios {
-  stdout = """
-    No safe order exists among the listed releases.
-
-    Cycle: api -> db -> api (each waits for the next)
-      Upgrades come to a stop at api 2.3, db 14.9:
-        api can't go to 3.0, because api 3.0 needs db 15.x, not 14.9
-        db can't go to 15.2, because api 2.3 needs db 14.x, not 15.2
-
-    Bridge release needed: api 2.3.1 (between 2.3 and 3.0)
-      It has to be able to call db 14.9, db 15.2.
-      List it in the file as:
-        release 2.3.1
-          calls db 14.9 || 15.2
-
-    Once that bridge exists, this order is safe:
-      1.  api  2.3 -> 2.3.1  (bridge)
-      2.  db   14.9 -> 15.2
-      3.  api  2.3.1 -> 3.0
-    """
-  expect_report(two_ways, 1, stdout, ["api@2.5", "api@2.6"])
-
-  with_patch = two_ways.replace("2.5", "2.3.1")
-  expect_report(with_patch, 1, stdout.replace("2.3.1", "2.3.2"), ["api@2.3.1", "api@2.6"])
-}
-
-test "the order changes to spare a widening for a renumbered bridge" with scenarios {
-  input = """
-    service api from 1 to 2
-      release 1
-        calls db 1
-      release 1.0.1
-        calls db 1 || 2
-      release 2
-        calls db 2
-    service db from 1 to 2
-      release 1
-      release 2
-    service web from 1 to 2
-      release 1
-        calls api >=1 <3
-      release 2
-        calls api 1 || 1.0.1 || 2
-    """
-  stdout = """
-    No safe order exists among the listed releases.
-
-    Cycle: api -> db -> api (each waits for the next)
-      Upgrades come to a stop at api 1, db 1:
-        api can't go to 2, because api 2 needs db 2, not 1
-        db can't go to 2, because api 1 needs db 1, not 2
-
-    Bridge release needed: api 1.0.2 (between 1 and 2)
-      It has to be able to call db 1, db 2.
-      It has to serve web 1.
-      List it in the file as:
-        release 1.0.2
-          calls db 1 || 2
-
-    Once that bridge exists, this order is safe:
-      1.  api  1 -> 1.0.2  (bridge)
-      2.  db   1 -> 2
-      3.  api  1.0.2 -> 2
-      4.  web  1 -> 2
-    """
-  expect_report(input, 1, stdout, ["api@1.0.1"])
 }
 
 fn refusal(value: Str, reason: Str) -> CommandResult {

@@ -153,32 +153,6 @@ test "a bridge's 'none' lines are for what its rollout calls, in the order of th
     """)
 }
 
-test "a bridge says 'none' for a service that only an avoided release calls" {
-  file = """
-    service api from 1 to 2
-      release 1
-        calls db 1
-        calls cache none
-      release 1.5
-        calls db 1 || 2
-        calls cache 7
-      release 2
-        calls db 2
-        calls cache none
-    service db from 1 to 2
-      release 1
-      release 2
-    service cache at 7
-      release 7
-    """
-  report = report_for(file, ["api@1.5"])
-  expect report.contains("release 1.0.1\n      calls db 1 || 2\n      calls cache none\n\n")
-
-  var listing = listings.read(file)
-  listing.avoid(Label { service: "api", version: "1.5" })
-  expect_advice_works(listing, report, ["api@1.5"])
-}
-
 test "the report is true of long rollouts with many stretches" {
   set_time_limit(120s)
   var blocked_count = 0, several_count = 0
@@ -265,90 +239,4 @@ test "larger fleets with required releases get an answer" {
     world = model.random_world(seed, max_services: 15, max_releases: 8, marks: 0.25)
     expect_answer_works(with_runnable_marks(world))
   }
-}
-
-fn values_for(avoided: [Label]) -> List<Text> {
-  avoided.map(label => "{label.service}@{label.version}")
-}
-
-// About half of the releases that may be avoided, including those outside the rollout.
-fn draw_avoided(listing: Listing, seed: Int) -> List<Label> {
-  var rng = random.new(seed), avoided = List<Label>()
-  ends = listing.current() + listing.targets()
-  for entry in listing.services {
-    for release in entry.releases {
-      label = Label { service: entry.name, version: release.version }
-      if ends.has(label) or entry.required().has(label) { continue }
-      if rng.chance(0.5) { avoided.push(label) }
-    }
-  }
-
-  avoided
-}
-
-fn with_deleted(take listing: Listing, avoided: [Label]) -> Text {
-  for label in avoided {
-    listing.entry(label.service).releases.retain(release => release.version != label.version)
-  }
-
-  listing.file()
-}
-
-// Whether the file would have a mistake once this report's bridges were added to it. The report is
-// for a copy that lacks the avoided releases.
-fn breaks_file(take listing: Listing, avoided: [Label], report: Str) -> Bool {
-  if not report.contains("Bridge release needed") { return false }
-  (amended, bridges) =
-    read_back.expect_order_works(listings.read(with_deleted(listing, avoided)), report)
-  for bridge in bridges {
-    listing.entry(bridge.service).releases.push(amended.release(bridge))
-  }
-
-  edited = listings.read(listing.file())
-  not edited.bad_lines.is_empty() or not edited.omissions().is_empty()
-}
-
-test "avoiding releases is like deleting them, unless that advice would break the file" {
-  set_time_limit(120s)
-  marks = each(0.0, 0.3)
-  var changed_count = 0
-  for seed in 0..1000 {
-    for file in [
-      drawn_files.random_file(seed, marks),
-      model.random_world(seed, marks: marks).file(),
-    ] {
-      listing = listings.read(file)
-      avoided = draw_avoided(listing, seed)
-      report = report_for(file, values_for(avoided))
-      read_back.expect_true(file, report, avoided)
-
-      if_deleted = report_for(with_deleted(listing, avoided))
-      expect (report != if_deleted) == breaks_file(listing, avoided, if_deleted)
-      if report != report_for(file) { changed_count += 1 }
-    }
-  }
-
-  expect changed_count > 200
-}
-
-test "bridges that were built and then avoided get replacements, which the file can list too" {
-  set_time_limit(120s)
-  marks = each(0.0, 0.5)
-  var stuck_count = 0
-  for seed in 0..2000 {
-    first = drawn_files.random_file(seed, marks)
-    advice = report_for(first)
-    if not advice.contains("Bridge release needed") { continue }
-    (built, broken) = read_back.expect_order_works(listings.read(first), advice)
-
-    report = report_for(built.file(), values_for(broken))
-    expect read_back.expect_true(built.file(), report, broken) == :stuck
-
-    var listing = copy built
-    for bridge in broken { listing.avoid(bridge) }
-    expect_advice_works(listing, report, values_for(broken))
-    stuck_count += 1
-  }
-
-  expect stuck_count > 100
 }
