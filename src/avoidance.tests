@@ -2,14 +2,14 @@
 // the words of a refusal.
 import random
 import server/scenarios
-import ./bridges { Proposal, proposal_for }
+import ./bridges { Proposal, expect_advice_works, proposal_for }
 import ./drawn_files
 import ./fleet_file
 import ./listings { Label, Listing }
 import ./main { expect_report }
 import ./model
 import ./read_back
-import ./report { expect_advice_works, report_for }
+import ./report { report_for }
 
 const sample = """
   service api from 2 to 3

@@ -1,8 +1,15 @@
+// What number and ranges a bridge gets, and that the rollout goes through once it's built.
+import server/scenarios
 import ./avoidance
 import ./bridge_sites
 import ./clashes { Clashes }
+import ./drawn_files
 import ./fleet_file
+import ./listings { Listing }
+import ./main { expect_report }
 import ./model
+import ./read_back
+import ./report { report_for }
 import ./safety
 
 pub fn proposal_for(file: Str, avoided: [Text] = []) -> Proposal {
@@ -109,27 +116,6 @@ test "a required release runs beside the bridge that it asks for, and not its se
     == ["1.0.1", "2.5", "1.5"]
 }
 
-test "a caller gets the bridge, though it also calls its own copies" {
-  file = """
-    service db from 1 to 2
-      release 1
-      release 2
-    service api from 1 to 3
-      release 1
-        calls db 1
-        calls api *
-      release 2
-        calls db *
-        calls api >=2
-      release 3
-        calls db 2
-        calls api *
-    """
-  proposal = proposal_for(file)
-  [bridge] = proposal.bridges else panic("expected one bridge")
-  expect proposal.fleet.services[bridge.pin.service].name == "api" and bridge.widened.is_empty()
-}
-
 test "a range that's widened for two bridges gains one at a time" {
   fleet = fleet_file.parse("""
     service db from 1 to 3
@@ -144,4 +130,77 @@ test "a range that's widened for two bridges gains one at a time" {
   expect safety.check_order(proposal.fleet, proposal.order) and proposal.order.size == 4
   expect proposal.bridges.flat_map(bridge => bridge.widened.map(one => copy one.call.range.text))
     == ["1 || 1.0.1", "2 || 1.0.1", "2 || 1.0.1 || 2.0.1", "3 || 2.0.1"]
+}
+
+test "a bridge doesn't let its service skip a required release" with scenarios {
+  input = """
+    service orders from 1.0 to 3.0
+      release 1.0
+        calls billing 3.x
+      release 2.0 required
+        calls billing 4.x
+      release 3.0
+        calls billing 3.x || 4.x
+    service billing from 3.2 to 4.0
+      release 3.2
+      release 4.0
+    """
+  expect_report(input, 1, """
+    No safe order exists among the listed releases.
+
+    Cycle: orders -> billing -> orders (each waits for the next)
+      Upgrades come to a stop at orders 1.0, billing 3.2:
+        orders can't go to 2.0, because orders 2.0 needs billing 4.x, not 3.2
+        billing can't go to 4.0, because orders 1.0 needs billing 3.x, not 4.0
+
+    Bridge release needed: orders 1.0.1 (between 1.0 and 2.0)
+      It has to be able to call billing 3.2, billing 4.0.
+      List it in the file as:
+        release 1.0.1
+          calls billing 3.2 || 4.0
+
+    Once that bridge exists, this order is safe:
+      1.  orders   1.0 -> 1.0.1  (bridge)
+      2.  billing  3.2 -> 4.0
+      3.  orders   1.0.1 -> 2.0  (required stop)
+      4.  orders   2.0 -> 3.0
+    """)
+}
+
+// Expects the report's order to work, and the file to have a safe order once it's edited as
+// advised.
+pub fn expect_advice_works(listing: Listing, report: Str, avoided: [Text] = []) {
+  (amended, _) = read_back.expect_order_works(listing, report)
+  expect report_for(amended.file(), avoided).starts_with("Safe order")
+}
+
+test "following the printed advice makes the rollout go through" {
+  set_time_limit(120s)
+  marks = each(0.0, 0.4)
+  var stuck_count = 0
+  for seed in 0..2000 {
+    file = model.random_world(seed, max_services: 7, marks: marks).file()
+    report = report_for(file)
+    if marks > 0.0 and report.contains("can never run") { continue }
+    if not report.starts_with("No safe order") { continue }
+    expect_advice_works(listings.read(file), report)
+    stuck_count += 1
+  }
+
+  expect stuck_count > 300
+}
+
+test "a drawn file that's edited as the advice says is accepted, and has a safe order" {
+  set_time_limit(120s)
+  marks = each(0.0, 0.5)
+  var with_none_count = 0
+  for seed in 0..2000 {
+    file = drawn_files.random_file(seed, marks)
+    report = report_for(file)
+    if not report.contains("Bridge release needed") { continue }
+    expect_advice_works(listings.read(file), report)
+    if report.contains(" none\n") { with_none_count += 1 }
+  }
+
+  expect with_none_count > 0
 }

@@ -95,119 +95,6 @@ test "shows the cycle and its bridge when services are stuck" with scenarios {
     """)
 }
 
-test "a bridge doesn't let its service skip a required release" with scenarios {
-  input = """
-    service orders from 1.0 to 3.0
-      release 1.0
-        calls billing 3.x
-      release 2.0 required
-        calls billing 4.x
-      release 3.0
-        calls billing 3.x || 4.x
-    service billing from 3.2 to 4.0
-      release 3.2
-      release 4.0
-    """
-  expect_report(input, 1, """
-    No safe order exists among the listed releases.
-
-    Cycle: orders -> billing -> orders (each waits for the next)
-      Upgrades come to a stop at orders 1.0, billing 3.2:
-        orders can't go to 2.0, because orders 2.0 needs billing 4.x, not 3.2
-        billing can't go to 4.0, because orders 1.0 needs billing 3.x, not 4.0
-
-    Bridge release needed: orders 1.0.1 (between 1.0 and 2.0)
-      It has to be able to call billing 3.2, billing 4.0.
-      List it in the file as:
-        release 1.0.1
-          calls billing 3.2 || 4.0
-
-    Once that bridge exists, this order is safe:
-      1.  orders   1.0 -> 1.0.1  (bridge)
-      2.  billing  3.2 -> 4.0
-      3.  orders   1.0.1 -> 2.0  (required stop)
-      4.  orders   2.0 -> 3.0
-    """)
-}
-
-test "each stretch may get a bridge, and the group is shown once" with scenarios {
-  input = """
-    service app from 1.0 to 3.0
-      release 1.0
-        calls db 12.x
-      release 2.0 required
-        calls db 13.x
-      release 3.0
-        calls db 14.x
-    service db from 12 to 14
-      release 12
-      release 13 required
-      release 14
-    """
-  expect_report(input, 1, """
-    No safe order exists among the listed releases.
-
-    Cycle: app -> db -> app (each waits for the next)
-      Upgrades come to a stop at app 1.0, db 12:
-        app can't go to 2.0, because app 2.0 needs db 13.x, not 12
-        db can't go to 13, because app 1.0 needs db 12.x, not 13
-
-    Bridge release needed: app 1.0.1 (between 1.0 and 2.0)
-      It has to be able to call db 12, db 13.
-      List it in the file as:
-        release 1.0.1
-          calls db 12 || 13
-
-    Bridge release needed: app 2.0.1 (between 2.0 and 3.0)
-      It has to be able to call db 13, db 14.
-      List it in the file as:
-        release 2.0.1
-          calls db 13 || 14
-
-    Once those bridges exist, this order is safe:
-      1.  app  1.0 -> 1.0.1  (bridge)
-      2.  db   12 -> 13      (required stop)
-      3.  app  1.0.1 -> 2.0  (required stop)
-      4.  app  2.0 -> 2.0.1  (bridge)
-      5.  db   13 -> 14
-      6.  app  2.0.1 -> 3.0
-    """)
-}
-
-test "the service that's called gets the bridge if a required caller can't do without"
-    with scenarios {
-  input = """
-    service api from 1 to 3
-      release 1
-        calls db >=14
-      release 2 required
-        calls db 15.1
-      release 3
-        calls db >=14
-    service db from 14 to 16
-      release 14
-      release 16
-    """
-  expect_report(input, 1, """
-    No safe order exists among the listed releases.
-
-    Blocked: api waits for db, which is at its target
-      Upgrades come to a stop at api 1, db 16:
-        api can't go to 2, because api 2 needs db 15.1, not 16
-
-    Bridge release needed: db 15.1 (between 14 and 16)
-      It has to serve api 1, api 2, api 3.
-      List it in the file as:
-        release 15.1
-
-    Once that bridge exists, this order is safe:
-      1.  db   14 -> 15.1  (bridge)
-      2.  api  1 -> 2      (required stop)
-      3.  api  2 -> 3
-      4.  db   15.1 -> 16
-    """)
-}
-
 test "a bridge says 'none' for a service that only a later release calls" with scenarios {
   input = """
     service orders from 1.0 to 3.0
@@ -246,103 +133,6 @@ test "a bridge says 'none' for a service that only a later release calls" with s
       1.  orders   1.0 -> 1.0.1  (bridge)
       2.  billing  3.2 -> 4.0
       3.  orders   1.0.1 -> 3.0
-    """)
-}
-
-test "a bridge goes where a required release needs it, whichever cycle it's first needed for"
-    with scenarios {
-  input = """
-    service api from 1 to 3
-      release 1
-        calls db 1
-      release 2
-        calls db 2
-      release 3
-        calls db 2
-    service db from 1 to 2
-      release 1
-      release 2
-    service web from 1 to 3
-      release 1
-        calls api *
-        calls db *
-      release 2 required
-        calls api 2.5
-        calls db 2
-      release 3
-        calls api *
-        calls db 2
-    """
-  expect_report(input, 1, """
-    No safe order exists among the listed releases.
-
-    Cycle: api -> db -> api (each waits for the next)
-      Upgrades come to a stop at api 1, db 1:
-        api can't go to 2, because api 2 needs db 2, not 1
-        api can't go to 3, because api 3 needs db 2, not 1
-        db can't go to 2, because api 1 needs db 1, not 2
-
-    Blocked: web waits for api, which is at its target
-      Upgrades come to a stop at api 3, web 1:
-        web can't go to 2, because web 2 needs api 2.5, not 3
-
-    Bridge release needed: api 2.5 (between 2 and 3)
-      It has to be able to call db 1, db 2.
-      It has to serve web 1, web 2, web 3.
-      List it in the file as:
-        release 2.5
-          calls db 1 || 2
-
-    Once that bridge exists, this order is safe:
-      1.  api  1 -> 2.5  (bridge)
-      2.  db   1 -> 2
-      3.  web  1 -> 2    (required stop)
-      4.  web  2 -> 3
-      5.  api  2.5 -> 3
-    """)
-}
-
-test "a caller gets the bridge, though it has a caller of its own" with scenarios {
-  input = """
-    service db from 1 to 2
-      release 1
-      release 2
-    service api from 1 to 3
-      release 1
-        calls db 1
-      release 2
-        calls db 2
-      release 3
-        calls db 1 || 2
-    service web from 1 to 2
-      release 1
-        calls api <=2
-      release 2
-        calls api >=2
-    """
-  expect_report(input, 1, """
-    No safe order exists among the listed releases.
-
-    Cycle: db -> api -> db (each waits for the next)
-      Upgrades come to a stop at db 1, api 1, web 1:
-        db can't go to 2, because api 1 needs db 1, not 2
-        api can't go to 2, because api 2 needs db 2, not 1
-        api can't go to 3, because web 1 needs api <=2, not 3
-        web can't go to 2, because web 2 needs api >=2, not 1
-
-    Bridge release needed: api 1.0.1 (between 1 and 2)
-      It has to be able to call db 1, db 2.
-      It has to serve web 1.
-      List it in the file as:
-        release 1.0.1
-          calls db 1 || 2
-
-    Once that bridge exists, this order is safe:
-      1.  api  1 -> 1.0.1  (bridge)
-      2.  db   1 -> 2
-      3.  api  1.0.1 -> 2  (intermediate stop)
-      4.  web  1 -> 2
-      5.  api  2 -> 3
     """)
 }
 

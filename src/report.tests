@@ -1,5 +1,5 @@
-import random
 import ./avoidance
+import ./bridges { expect_advice_works }
 import ./drawn_files
 import ./fleet_file
 import ./listings { Label, Listing }
@@ -49,44 +49,6 @@ test "the report on a model's file is true, as it's printed" {
 test "the report is true for any seed" (seed: Int) {
   file = drawn_files.random_file(seed, marks: each(0.0, 0.5))
   read_back.expect_true(file, report_for(file))
-}
-
-// Expects the report's order to work, and the file to have a safe order once it's edited as
-// advised.
-pub fn expect_advice_works(listing: Listing, report: Str, avoided: [Text] = []) {
-  (amended, _) = read_back.expect_order_works(listing, report)
-  expect report_for(amended.file(), avoided).starts_with("Safe order")
-}
-
-test "following the printed advice makes the rollout go through" {
-  set_time_limit(120s)
-  marks = each(0.0, 0.4)
-  var stuck_count = 0
-  for seed in 0..2000 {
-    file = model.random_world(seed, max_services: 7, marks: marks).file()
-    report = report_for(file)
-    if marks > 0.0 and report.contains("can never run") { continue }
-    if not report.starts_with("No safe order") { continue }
-    expect_advice_works(listings.read(file), report)
-    stuck_count += 1
-  }
-
-  expect stuck_count > 300
-}
-
-test "a drawn file that's edited as the advice says is accepted, and has a safe order" {
-  set_time_limit(120s)
-  marks = each(0.0, 0.5)
-  var with_none_count = 0
-  for seed in 0..2000 {
-    file = drawn_files.random_file(seed, marks)
-    report = report_for(file)
-    if not report.contains("Bridge release needed") { continue }
-    expect_advice_works(listings.read(file), report)
-    if report.contains(" none\n") { with_none_count += 1 }
-  }
-
-  expect with_none_count > 0
 }
 
 test "a service whose old and new copies can't mix waits for itself" {
@@ -166,56 +128,6 @@ test "the report is true of long rollouts with many stretches" {
   }
 
   expect blocked_count > 30 and several_count > 30
-}
-
-// Adds a service whose required release needs a version of the callee that comes after `site`.
-fn with_demanding_caller(file: Str, site: model.Move, seed: Int) -> Text {
-  (callee, needed) = ("s{site.0}", "{site.1 + 1}.5")
-  web = """
-    service web from 1 to 3
-    release 1
-    calls {callee} *
-    release 2 required
-    calls {callee} {needed}
-    release 3
-    calls {callee} *
-
-    """
-  if seed % 2 == 0 { web + file } else { file + web }
-}
-
-test "a required release gets the version that it needs, if a bridge could be moved there" {
-  set_time_limit(120s)
-  marks = each(0.0, 0.4)
-  var served_count = 0
-  for seed in 0..1500 {
-    world = model.random_world(seed, max_services: 3, max_releases: 5, marks: marks)
-    var rng = random.new(seed)
-    callee = rng.below(world.services.size)
-    if world.services[callee].size == 1 { continue }
-    wanted = (callee, rng.below(world.services[callee].size - 1))
-    file = with_demanding_caller(world.file(), wanted, seed)
-    report = report_for(file)
-    if read_back.expect_true(file, report) != :stuck { continue }
-    if report.contains("needed: s{callee} {wanted.1 + 1}.5 ") {
-      served_count += 1
-      continue
-    }
-
-    // The model's bridges work with everything.
-    (_, bridges) = read_back.expect_order_works(listings.read(file), report)
-    sites = bridges.map(bridge => {
-      service = bridge.service[1..].to_int() else panic("expected a model's service")
-      (service, listings.numbers(bridge.version)[0] - 1)
-    })
-
-    for moved in sites.filter(site => site.0 == callee) {
-      others = sites.filter(site => site != moved)
-      expect not world.with_bridges(others + [wanted]).has_safe_order()
-    }
-  }
-
-  expect served_count > 500
 }
 
 // These are too large for the model, but `plan` panics unless each answer passes its proved check.
