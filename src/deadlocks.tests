@@ -1,3 +1,5 @@
+import server/scenarios
+import ./main { expect_report }
 import ./model
 import ./runnable { runnable_fleet }
 
@@ -77,4 +79,40 @@ test "a cycle is found behind waits that lead nowhere, and none is made up" {
   expect cycle_of([(0, 1), (2, 0), (2, 3), (3, 4), (4, 3)]) == [3, 4]
   expect cycle_of([(0, 0), (0, 1), (1, 2)]) == [0]
   expect cycle_of([(0, 0), (0, 1), (1, 0)]) == [0, 1]
+}
+
+test "the cycle beyond a required release is shown, and not a block that could be avoided"
+    with scenarios {
+  input = """
+    service db from 1 to 2
+      release 1
+      release 2
+    service api from 1 to 3
+      release 1
+        calls db *
+      release 2 required
+        calls db 1
+      release 3
+        calls db 2
+    """
+  expect_report(input, 1, """
+    No safe order exists among the listed releases.
+
+    Cycle: db -> api -> db (each waits for the next)
+      Upgrades come to a stop at db 1, api 2:
+        db can't go to 2, because api 2 needs db 1, not 2
+        api can't go to 3, because api 3 needs db 2, not 1
+
+    Bridge release needed: api 2.0.1 (between 2 and 3)
+      It has to be able to call db 1, db 2.
+      List it in the file as:
+        release 2.0.1
+          calls db 1 || 2
+
+    Once that bridge exists, this order is safe:
+      1.  api  1 -> 2      (required stop)
+      2.  api  2 -> 2.0.1  (bridge)
+      3.  db   1 -> 2
+      4.  api  2.0.1 -> 3
+    """)
 }

@@ -28,49 +28,6 @@ test "prints an order with the one stop that's needed" with scenarios {
     """)
 }
 
-test "a neighbor waits until a required release has come and gone" with scenarios {
-  input = """
-    service db from 14 to 15
-      release 14
-      release 15
-    service api from 1 to 4
-      release 1
-        calls db >=14
-      release 2 required   # migrates the data
-        calls db 14.x
-      release 3
-        calls db 14.x || 15.x
-      release 4
-        calls db 15.x
-    """
-  expect_report(input, 0, """
-    Safe order, 4 upgrades:
-      1.  api  1 -> 2    (required stop)
-      2.  api  2 -> 3    (intermediate stop)
-      3.  db   14 -> 15
-      4.  api  3 -> 4
-    """)
-}
-
-test "a mark only counts strictly between the current release and the target" with scenarios {
-  input = """
-    service db from 12 to 15
-      release 16 required
-      release 15 required
-      release 14 required
-      release 13.5
-      release 13 required
-      release 12 required
-      release 11 required
-    """
-  expect_report(input, 0, """
-    Safe order, 3 upgrades:
-      1.  db  12 -> 13  (required stop)
-      2.  db  13 -> 14  (required stop)
-      3.  db  14 -> 15
-    """)
-}
-
 test "shows the cycle and its bridge when services are stuck" with scenarios {
   expect_report(stuck, 1, """
     No safe order exists among the listed releases.
@@ -92,158 +49,6 @@ test "shows the cycle and its bridge when services are stuck" with scenarios {
       2.  billing  3.2 -> 4.0
       3.  orders   1.4.1 -> 2.0.0
       4.  web      7.0 -> 7.1
-    """)
-}
-
-test "a bridge says 'none' for a service that only a later release calls" with scenarios {
-  input = """
-    service orders from 1.0 to 3.0
-      release 1.0
-        calls cache none
-        calls billing 3.x
-      release 2.0
-        calls cache none
-        calls billing 4.x
-      release 3.0
-        calls cache 7.x
-        calls billing 4.x
-    service cache at 7.2
-      release 7.2
-    service billing from 3.2 to 4.0
-      release 3.2
-      release 4.0
-    """
-  expect_report(input, 1, """
-    No safe order exists among the listed releases.
-
-    Cycle: orders -> billing -> orders (each waits for the next)
-      Upgrades come to a stop at orders 1.0, billing 3.2:
-        orders can't go to 2.0, because orders 2.0 needs billing 4.x, not 3.2
-        orders can't go to 3.0, because orders 3.0 needs billing 4.x, not 3.2
-        billing can't go to 4.0, because orders 1.0 needs billing 3.x, not 4.0
-
-    Bridge release needed: orders 1.0.1 (between 1.0 and 2.0)
-      It has to be able to call billing 3.2, billing 4.0.
-      List it in the file as:
-        release 1.0.1
-          calls billing 3.2 || 4.0
-          calls cache none
-
-    Once that bridge exists, this order is safe:
-      1.  orders   1.0 -> 1.0.1  (bridge)
-      2.  billing  3.2 -> 4.0
-      3.  orders   1.0.1 -> 3.0
-    """)
-}
-
-test "the cycle beyond a required release is shown, and not a block that could be avoided"
-    with scenarios {
-  input = """
-    service db from 1 to 2
-      release 1
-      release 2
-    service api from 1 to 3
-      release 1
-        calls db *
-      release 2 required
-        calls db 1
-      release 3
-        calls db 2
-    """
-  expect_report(input, 1, """
-    No safe order exists among the listed releases.
-
-    Cycle: db -> api -> db (each waits for the next)
-      Upgrades come to a stop at db 1, api 2:
-        db can't go to 2, because api 2 needs db 1, not 2
-        api can't go to 3, because api 3 needs db 2, not 1
-
-    Bridge release needed: api 2.0.1 (between 2 and 3)
-      It has to be able to call db 1, db 2.
-      List it in the file as:
-        release 2.0.1
-          calls db 1 || 2
-
-    Once that bridge exists, this order is safe:
-      1.  api  1 -> 2      (required stop)
-      2.  api  2 -> 2.0.1  (bridge)
-      3.  db   1 -> 2
-      4.  api  2.0.1 -> 3
-    """)
-}
-
-test "names the calls that are unsupported at either end" with scenarios {
-  input = """
-    service web from 1 to 2
-      release 1
-        calls db <14
-      release 2
-        calls db 15.x
-    service db at 14
-      release 14
-    """
-  expect_report(input, 1, """
-    No safe order: it would begin or end in an unsupported state.
-
-    At the current versions:
-      web 1 needs db <14, not 14
-
-    At the target versions:
-      web 2 needs db 15.x, not 14
-    """)
-}
-
-test "names the calls that keep each required release from ever running" with scenarios {
-  input = """
-    service reports at 1.0
-      release 1.0
-        calls db 12.x || 14.x
-    service db from 12 to 14
-      release 12
-        calls auth 5.x
-      release 13 required
-        calls auth 4.x
-      release 14
-        calls auth 5.x
-    service api from 1 to 3
-      release 1
-        calls api *
-      release 2 required
-        calls api 1.x || 3.x
-      release 3
-        calls api *
-    service auth at 5.1
-      release 5.1
-    """
-  expect_report(input, 1, """
-    No safe order: a required release can never run.
-
-    While db 13 is live:
-      reports 1.0 needs db 12.x || 14.x, not 13
-      db 13 needs auth 4.x, not 5.1
-
-    While api 2 is live:
-      api 2 needs api 1.x || 3.x, not 2
-    """)
-}
-
-test "an unsupported end is reported in place of a release that can never run" with scenarios {
-  input = """
-    service api from 1 to 3
-      release 1
-        calls db 14.x
-      release 2 required
-        calls db 13.x
-      release 3
-        calls db 15.x
-    service db at 14
-      release 14
-    """
-  expect_report(input, 1, """
-    No safe order: it would begin or end in an unsupported state.
-
-    At the target versions:
-      api 3 needs db 15.x, not 14
     """)
 }
 

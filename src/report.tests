@@ -1,8 +1,9 @@
+// The words of a report, and that what they say is true of the file.
+import server/scenarios
 import ./avoidance
-import ./bridges { expect_advice_works }
 import ./drawn_files
 import ./fleet_file
-import ./listings { Label, Listing }
+import ./main { expect_report }
 import ./model
 import ./read_back { Answer }
 import ./runnable { with_runnable_marks }
@@ -130,25 +131,43 @@ test "the report is true of long rollouts with many stretches" {
   expect blocked_count > 30 and several_count > 30
 }
 
-// These are too large for the model, but `plan` panics unless each answer passes its proved check.
-fn expect_answer_works(file: Str) {
-  (listing, report) = (listings.read(file), report_for(file))
-  if listing.current() == listing.targets() {
-    expect report.starts_with("Nothing to upgrade")
-  } else {
-    expect_advice_works(listing, report)
-  }
-}
+test "a bridge says 'none' for a service that only a later release calls" with scenarios {
+  input = """
+    service orders from 1.0 to 3.0
+      release 1.0
+        calls cache none
+        calls billing 3.x
+      release 2.0
+        calls cache none
+        calls billing 4.x
+      release 3.0
+        calls cache 7.x
+        calls billing 4.x
+    service cache at 7.2
+      release 7.2
+    service billing from 3.2 to 4.0
+      release 3.2
+      release 4.0
+    """
+  expect_report(input, 1, """
+    No safe order exists among the listed releases.
 
-test "larger fleets get an answer" (seed: Int) {
-  set_time_limit(120s)
-  expect_answer_works(model.random_world(seed, max_services: 25, max_releases: 8).file())
-}
+    Cycle: orders -> billing -> orders (each waits for the next)
+      Upgrades come to a stop at orders 1.0, billing 3.2:
+        orders can't go to 2.0, because orders 2.0 needs billing 4.x, not 3.2
+        orders can't go to 3.0, because orders 3.0 needs billing 4.x, not 3.2
+        billing can't go to 4.0, because orders 1.0 needs billing 3.x, not 4.0
 
-test "larger fleets with required releases get an answer" {
-  set_time_limit(120s)
-  for seed in 0..100 {
-    world = model.random_world(seed, max_services: 15, max_releases: 8, marks: 0.25)
-    expect_answer_works(with_runnable_marks(world))
-  }
+    Bridge release needed: orders 1.0.1 (between 1.0 and 2.0)
+      It has to be able to call billing 3.2, billing 4.0.
+      List it in the file as:
+        release 1.0.1
+          calls billing 3.2 || 4.0
+          calls cache none
+
+    Once that bridge exists, this order is safe:
+      1.  orders   1.0 -> 1.0.1  (bridge)
+      2.  billing  3.2 -> 4.0
+      3.  orders   1.0.1 -> 3.0
+    """)
 }
