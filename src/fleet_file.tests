@@ -1,6 +1,8 @@
 import random
+import server/scenarios
 import ./drawn_files
 import ./listings
+import ./main { expect_bad_file, expect_report }
 
 const sample = """
   # The storefront
@@ -338,4 +340,76 @@ test "a comment may have any other character, and may end with any line break" {
     if mark == "\n" or listings.other_line_breaks.has(mark) { continue }
     expect refusal("service a at 1 # note{mark}more\nrelease 1") == "accepted"
   }
+}
+
+test "a release that says 'none' doesn't hold that service back" with scenarios {
+  input = """
+    service db from 14 to 15
+      release 14
+      release 15
+    service api from 1 to 2
+      release 1
+        calls db 14.x
+      release 2
+        calls db none
+    """
+  expect_report(input, 0, """
+    Safe order, 2 upgrades:
+      1.  api  1 -> 2
+      2.  db   14 -> 15
+    """)
+}
+
+test "'none' obliges no other release, and nor does one outside the rollout" with scenarios {
+  input = """
+    service api from 2 to 3
+      release 1
+        calls ldap 1.x
+      release 2
+        calls db >=14
+        calls ldap none
+      release 3
+        calls db 15.x
+      release 4
+    service db from 14 to 15
+      release 14
+      release 15
+    service ldap at 1
+      release 1
+    """
+  expect_report(input, 0, """
+    Safe order, 2 upgrades:
+      1.  db   14 -> 15
+      2.  api  2 -> 3
+    """)
+}
+
+// Release 2 still needs db 14, so upgrading api and then db would take api down.
+test "a forgotten call is refused at the release that lacks it" with scenarios {
+  input = """
+    service api from 1 to 2
+      release 1
+        calls db 14.x
+      release 2
+    service db from 14 to 15
+      release 14
+      release 15
+    """
+  message = "line 4: release 2 has no 'calls' line for db, which another release in the rollout "
+    + "calls: add one with a range or 'none'"
+  expect_bad_file(input, message)
+}
+
+// Without the call, db would go first, and break web 1.
+test "a call that an editor shows on the line after a comment isn't skipped" with scenarios {
+  input = """
+    service db from 1 to 2
+      release 1
+      release 2
+    service web from 1 to 2
+      release 1  # in production\u{2028}    calls db 1
+      release 2
+        calls db 1 || 2
+    """
+  expect_bad_file(input, "line 5: lines have to end with LF or CR LF")
 }

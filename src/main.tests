@@ -1,4 +1,6 @@
-// These tests run the real main on a simulated machine.
+// The command's own job: its input, options, messages and exit codes. These tests run the real main
+// on a simulated machine. Those of each planning rule are beside its module, and run main by the
+// helpers here.
 import server/scenarios { CommandResult, run_command, start_command }
 import ./avoidance { order_through, two_ways }
 
@@ -15,6 +17,13 @@ pub fn expect_report(input: [u8], exit_code: u8, stdout: Str, avoided: [Str] = [
     scenarios.write_file("in", input)
     expect run_command(avoid_options(avoided) + "in")
       == CommandResult { exit_code, stdout: stdout + "\n" }
+  })
+}
+
+// Expects the command to refuse the file on its standard input, with this message.
+pub fn expect_bad_file(input: Str, message: Str) {
+  with_tool(() => {
+    expect run_command("-", input) == CommandResult { exit_code: 2, stderr: "rollout: {message}\n" }
   })
 }
 
@@ -52,48 +61,6 @@ test "shows the cycle and its bridge when services are stuck" with scenarios {
     """)
 }
 
-test "a release that says 'none' doesn't hold that service back" with scenarios {
-  input = """
-    service db from 14 to 15
-      release 14
-      release 15
-    service api from 1 to 2
-      release 1
-        calls db 14.x
-      release 2
-        calls db none
-    """
-  expect_report(input, 0, """
-    Safe order, 2 upgrades:
-      1.  api  1 -> 2
-      2.  db   14 -> 15
-    """)
-}
-
-test "'none' obliges no other release, and nor does one outside the rollout" with scenarios {
-  input = """
-    service api from 2 to 3
-      release 1
-        calls ldap 1.x
-      release 2
-        calls db >=14
-        calls ldap none
-      release 3
-        calls db 15.x
-      release 4
-    service db from 14 to 15
-      release 14
-      release 15
-    service ldap at 1
-      release 1
-    """
-  expect_report(input, 0, """
-    Safe order, 2 upgrades:
-      1.  db   14 -> 15
-      2.  api  2 -> 3
-    """)
-}
-
 test "reads standard input" with scenarios {
   with_tool(() => {
     expect run_command("-", input: "service db at 14\nrelease 14")
@@ -114,45 +81,6 @@ test "bad input exits with 2" with scenarios {
     }
 
     expect run_command("").exit_code == 2
-  })
-}
-
-// Release 2 still needs db 14, so upgrading api and then db would take api down.
-test "a forgotten call is refused at the release that lacks it" with scenarios {
-  input = """
-    service api from 1 to 2
-      release 1
-        calls db 14.x
-      release 2
-    service db from 14 to 15
-      release 14
-      release 15
-    """
-  with_tool(() => {
-    expect run_command("-", input) == CommandResult {
-      exit_code: 2,
-      stderr: "rollout: line 4: release 2 has no 'calls' line for db, which another release in the "
-        + "rollout calls: add one with a range or 'none'\n",
-    }
-  })
-}
-
-// Without the call, db would go first, and break web 1.
-test "a call that an editor shows on the line after a comment isn't skipped" with scenarios {
-  input = """
-    service db from 1 to 2
-      release 1
-      release 2
-    service web from 1 to 2
-      release 1  # in production\u{2028}    calls db 1
-      release 2
-        calls db 1 || 2
-    """
-  with_tool(() => {
-    expect run_command("-", input) == CommandResult {
-      exit_code: 2,
-      stderr: "rollout: line 5: lines have to end with LF or CR LF\n",
-    }
   })
 }
 
