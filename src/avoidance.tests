@@ -202,7 +202,7 @@ test "a bridge whose usual number isn't avoided keeps it" {
   expect bridge_under("1 || >=1.0.1.5") == ("1.0.1.5", "1 || >=1.0.1.5")
 }
 
-test "a bridge says 'none' for a service that only an avoided release calls" {
+test "a bridge says 'none' for a service that only an avoided release calls" with scenarios {
   file = """
     service api from 1 to 2
       release 1
@@ -220,8 +220,27 @@ test "a bridge says 'none' for a service that only an avoided release calls" {
     service cache at 7
       release 7
     """
-  report = report_for(file, ["api@1.5"])
-  expect report.contains("release 1.0.1\n      calls db 1 || 2\n      calls cache none\n\n")
+  report = """
+    No safe order exists among the listed releases.
+
+    Cycle: api -> db -> api (each waits for the next)
+      Upgrades come to a stop at api 1, db 1:
+        api can't go to 2, because api 2 needs db 2, not 1
+        db can't go to 2, because api 1 needs db 1, not 2
+
+    Bridge release needed: api 1.0.1 (between 1 and 2)
+      It has to be able to call db 1, db 2.
+      List it in the file as:
+        release 1.0.1
+          calls db 1 || 2
+          calls cache none
+
+    Once that bridge exists, this order is safe:
+      1.  api  1 -> 1.0.1  (bridge)
+      2.  db   1 -> 2
+      3.  api  1.0.1 -> 2
+    """
+  expect_report(file, 1, report, ["api@1.5"])
 
   var listing = listings.read(file)
   listing.avoid(Label { service: "api", version: "1.5" })

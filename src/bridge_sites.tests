@@ -421,3 +421,55 @@ test "a required release gets the version that it needs, if a bridge could be mo
 
   expect served_count > 500
 }
+
+// A second bridge, api 2.5, would spare the widening. README.md gives that limit.
+test "no bridge is added only to spare a widening, even that of a required release" with scenarios {
+  input = """
+    service api from 1 to 3
+      release 1
+        calls db 1
+      release 2 required
+        calls db 2
+      release 3
+        calls db 2
+    service db from 1 to 2
+      release 1
+      release 2
+    service web from 1 to 3
+      release 1
+        calls api *
+      release 2 required
+        calls api 2.5
+      release 3
+        calls api *
+    """
+  expect_report(input, 1, """
+    No safe order exists among the listed releases.
+
+    Cycle: api -> db -> api (each waits for the next)
+      Upgrades come to a stop at api 1, db 1:
+        api can't go to 2, because api 2 needs db 2, not 1
+        db can't go to 2, because api 1 needs db 1, not 2
+
+    Blocked: web waits for api, which is at its target
+      Upgrades come to a stop at api 3, web 1:
+        web can't go to 2, because web 2 needs api 2.5, not 3
+
+    Bridge release needed: api 1.0.1 (between 1 and 2)
+      It has to be able to call db 1, db 2.
+      It has to serve web 1, web 2, web 3.
+      List it in the file as:
+        release 1.0.1
+          calls db 1 || 2
+      Widen the range of web 2 to admit it:
+          calls api 2.5 || 1.0.1
+
+    Once that bridge exists, this order is safe:
+      1.  api  1 -> 1.0.1  (bridge)
+      2.  db   1 -> 2
+      3.  web  1 -> 2      (required stop)
+      4.  web  2 -> 3
+      5.  api  1.0.1 -> 2  (required stop)
+      6.  api  2 -> 3
+    """)
+}

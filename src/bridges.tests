@@ -204,3 +204,131 @@ test "a drawn file that's edited as the advice says is accepted, and has a safe 
 
   expect with_none_count > 0
 }
+
+test "a caller that isn't being upgraded is widened if it admits no free number" with scenarios {
+  input = """
+    service web at 1
+      release 1
+        calls api 1 || 2
+    service api from 1 to 2
+      release 1
+        calls db 1
+      release 2
+        calls db 2
+    service db from 1 to 2
+      release 1
+      release 2
+    """
+  expect_report(input, 1, """
+    No safe order exists among the listed releases.
+
+    Cycle: api -> db -> api (each waits for the next)
+      Upgrades come to a stop at api 1, db 1:
+        api can't go to 2, because api 2 needs db 2, not 1
+        db can't go to 2, because api 1 needs db 1, not 2
+
+    Bridge release needed: api 1.0.1 (between 1 and 2)
+      It has to be able to call db 1, db 2.
+      It has to serve web 1.
+      List it in the file as:
+        release 1.0.1
+          calls db 1 || 2
+      Widen the range of web 1 to admit it:
+          calls api 1 || 2 || 1.0.1
+
+    Once that bridge exists, this order is safe:
+      1.  api  1 -> 1.0.1  (bridge)
+      2.  db   1 -> 2
+      3.  api  1.0.1 -> 2
+    """)
+}
+
+test "a service that waits for its own copies in two stretches is widened for both bridges"
+    with scenarios {
+  input = """
+    service db from 1 to 3
+      release 1
+        calls db 1
+      release 2 required
+        calls db 2
+      release 3
+        calls db 3
+    """
+  expect_report(input, 1, """
+    No safe order exists among the listed releases.
+
+    Cycle: db -> db (it waits for its own copies)
+      Upgrades come to a stop at db 1:
+        db can't go to 2, because db 2 needs db 2, not 1
+
+    Bridge release needed: db 1.0.1 (between 1 and 2)
+      It has to be able to call db 1, db 2.
+      It has to serve db 1, db 2.
+      List it in the file as:
+        release 1.0.1
+          calls db 1 || 1.0.1 || 2
+      Widen the range of db 1 to admit it:
+          calls db 1 || 1.0.1
+      Widen the range of db 2 to admit it:
+          calls db 2 || 1.0.1
+
+    Bridge release needed: db 2.0.1 (between 2 and 3)
+      It has to be able to call db 2, db 3.
+      It has to serve db 2, db 3.
+      List it in the file as:
+        release 2.0.1
+          calls db 2 || 2.0.1 || 3
+      Widen the range of db 2 to admit it:
+          calls db 2 || 1.0.1 || 2.0.1
+      Widen the range of db 3 to admit it:
+          calls db 3 || 2.0.1
+
+    Once those bridges exist, this order is safe:
+      1.  db  1 -> 1.0.1  (bridge)
+      2.  db  1.0.1 -> 2  (required stop)
+      3.  db  2 -> 2.0.1  (bridge)
+      4.  db  2.0.1 -> 3
+    """)
+}
+
+test "a bridge gets more numbers if no patch fits before the next release" with scenarios {
+  input = """
+    service orders from 1.4 to 1.4.1
+      release 1.4
+        calls billing *
+      release 1.4.1
+        calls billing 2.x
+    service billing from 1 to 2
+      release 1
+        calls ledger *
+      release 2
+        calls ledger 2.x
+    service ledger from 1 to 2
+      release 1
+        calls orders *
+      release 2
+        calls orders >1.4
+    """
+  expect_report(input, 1, """
+    No safe order exists among the listed releases.
+
+    Cycle: orders -> billing -> ledger -> orders (each waits for the next)
+      Upgrades come to a stop at orders 1.4, billing 1, ledger 1:
+        orders can't go to 1.4.1, because orders 1.4.1 needs billing 2.x, not 1
+        billing can't go to 2, because billing 2 needs ledger 2.x, not 1
+        ledger can't go to 2, because ledger 2 needs orders >1.4, not 1.4
+
+    Bridge release needed: orders 1.4.0.1 (between 1.4 and 1.4.1)
+      It has to be able to call billing 1, billing 2.
+      It has to serve ledger 1, ledger 2.
+      List it in the file as:
+        release 1.4.0.1
+          calls billing 1 || 2
+
+    Once that bridge exists, this order is safe:
+      1.  orders   1.4 -> 1.4.0.1    (bridge)
+      2.  ledger   1 -> 2
+      3.  billing  1 -> 2
+      4.  orders   1.4.0.1 -> 1.4.1
+    """)
+}

@@ -413,3 +413,18 @@ test "a call that an editor shows on the line after a comment isn't skipped" wit
     """
   expect_bad_file(input, "line 5: lines have to end with LF or CR LF")
 }
+
+test "a service may be at its target under another spelling, in a file with CR LF" with scenarios {
+  input = "service db from 14 to 14.0.0  # done last week\r\n"
+    + "  release 14.0\r\n"
+    + "  release 15 required\r\n"
+  expect_report(input, 0, "Nothing to upgrade: every service is at its target.")
+}
+
+test "a target below the current version is refused, comparing number by number" with scenarios {
+  input = "# rolling back\nservice db from 1.10 to 1.9\n  release 1.9\n  release 1.10\n"
+  expect_bad_file(
+    input,
+    "line 2: the target is older than the current version, and only upgrades are planned",
+  )
+}

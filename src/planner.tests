@@ -147,3 +147,23 @@ test "larger fleets with required releases get an answer" {
     expect_answer_works(with_runnable_marks(world))
   }
 }
+
+test "there's no order if today's versions are unsupported, though an upgrade would mend them"
+    with scenarios {
+  input = """
+    service web from 1 to 2
+      release 1
+        calls db <=14
+      release 2
+        calls db >=14
+    service db from 14.1 to 15
+      release 14.1
+      release 15
+    """
+  expect_report(input, 1, """
+    No safe order: it would begin or end in an unsupported state.
+
+    At the current versions:
+      web 1 needs db <=14, not 14.1
+    """)
+}
