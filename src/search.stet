@@ -8,7 +8,7 @@ import ./barriers { Barriers, Region, Worklist }
 import ./clashes { Clashes }
 import ./dead_ends { DeadEnd, Span }
 import ./fleets { Pin, Upgrade }
-import ./widening
+import ./traps
 
 // If there's no order, the dead end is one that the current versions are in.
 pub type Outcome = found(List<Upgrade>) | impossible(DeadEnd)
@@ -36,7 +36,7 @@ pub fn try_order(
     }
 
     (end, considered_count) =
-      widening.dead_end_around(search.barriers, search.state, members, search.order)
+      traps.dead_end_around(search.barriers, search.state, members, search.order)
     known.push(copy end)
     if end.spans.all(span => span.low == 0) { return :impossible(end) }
     effort -= considered_count

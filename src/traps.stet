@@ -18,19 +18,19 @@ pub fn dead_end_around(
   // Let go of each service that isn't needed to hold the others.
   for service in reverse members {
     freed = Span { ..trap.region.span(service), high: barriers.clashes.target(service) }
-    if not trap.try_widen(freed) { trap.linchpins.add(service) }
+    if not trap.try_grow(freed) { trap.linchpins.add(service) }
   }
 
   // Take in the way here, latest upgrade first, to reach back toward the wrong turn.
   for upgrade in reverse order {
     span = trap.region.span(upgrade.service)
-    if span.low == upgrade.to { trap.try_widen(Span { ..span, low: upgrade.from }) }
+    if span.low == upgrade.to { trap.try_grow(Span { ..span, low: upgrade.from }) }
   }
 
   // Take in older releases that the order skipped.
   for service in reverse members {
     for low in reverse 0..trap.region.span(service).low {
-      if not trap.try_widen(Span { ..trap.region.span(service), low }) { break }
+      if not trap.try_grow(Span { ..trap.region.span(service), low }) { break }
     }
   }
 
@@ -46,20 +46,20 @@ type Trap {
   considered_count: Int = 0,
 }
 
-// Widens one span, and takes in every upgrade that's then open. If that would free all the
+// Grows one span, and takes in every upgrade that's then open. If that would free all the
 // services, it changes nothing and returns false.
-fn Trap.try_widen(edit self, wider: Span) -> ignorable Bool {
-  if wider == @region.span(wider.service) { return true }
+fn Trap.try_grow(edit self, larger: Span) -> ignorable Bool {
+  if larger == @region.span(larger.service) { return true }
 
-  var replaced: List<Span> = [@swap_in(wider)]
-  if @close_again(wider.service, edit replaced) { return true }
+  var replaced: List<Span> = [@swap_in(larger)]
+  if @close_again(larger.service, edit replaced) { return true }
   for span in reverse replaced { _ = @swap_in(span) }
   false
 }
 
-fn Trap.close_again(edit self, widened: Int, edit replaced: List<Span>) -> Bool {
+fn Trap.close_again(edit self, grown: Int, edit replaced: List<Span>) -> Bool {
   var pending = Worklist()
-  @barriers.wake(@region, widened, edit pending)
+  @barriers.wake(@region, grown, edit pending)
   while pending.pop() is some(service) {
     @considered_count += @barriers.clashes.target(service) - @region.span(service).high
     high = @barriers.farthest_open(@region, service) else continue
