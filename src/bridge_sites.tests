@@ -14,9 +14,9 @@ test "the chosen services are enough, and none could be left out" {
   for seed in 0..2000 {
     world = model.random_world(seed)
     fleet = fleet_file.parse(world.file())
-    table = Clashes(fleet)
-    choice = choose(fleet, table, [])
-    rest = table.services().filter(service => choice.sites.all(site => site.service != service))
+    clashes = Clashes(fleet)
+    choice = choose(fleet, clashes, [])
+    rest = clashes.services().filter(service => choice.sites.all(site => site.service != service))
     expect world.only(rest).has_safe_order()
     for site in choice.sites {
       expect not world.only(rest + [site.service]).has_safe_order()
@@ -103,8 +103,8 @@ test "a service doesn't get the bridge if one for its caller in the cycle would 
   for seed in 0..10000 {
     world = layered_world(seed, marks)
     fleet = runnable_fleet(world) else continue
-    table = Clashes(fleet)
-    Choice { deadlocks: found, sites } = choose(fleet, table, [])
+    clashes = Clashes(fleet)
+    Choice { deadlocks: found, sites } = choose(fleet, clashes, [])
     ([deadlock], [site]) = (found, sites) else continue
     cycle = deadlock.cycle.map(pin => pin.service)
     if cycle.size < 2 or not cycle.has(site.service) { continue }
@@ -113,7 +113,7 @@ test "a service doesn't get the bridge if one for its caller in the cycle would 
     for cause in deadlock.waits.map(wait => wait.cause(fleet)) {
       caller = cause.caller.service
       if cause.callee.service != site.service or caller == site.service { continue }
-      for gap in table.gaps(caller) {
+      for gap in clashes.gaps(caller) {
         expect not cycle.has(caller)
           or not world.with_bridges([(caller, gap.release)]).has_safe_order()
       }

@@ -9,9 +9,9 @@ test "the group is stuck by itself, needs every member for that, and waits in it
   for seed in 0..3000 {
     world = model.random_world(seed, marks: marks)
     fleet = runnable_fleet(world) else continue
-    table = Clashes(fleet)
+    clashes = Clashes(fleet)
     var known = List<DeadEnd>()
-    deadlock = find(table, table.services(), edit known) else continue
+    deadlock = find(clashes, clashes.services(), edit known) else continue
     members = deadlock.state.map(pin => pin.service)
     expect not world.only(members).has_safe_order()
     for member in members {
@@ -52,9 +52,9 @@ test "a release that's said to be blocked by a neighbor's one upgrade can't run 
     }
 
     fleet = runnable_fleet(world) else continue
-    table = Clashes(fleet)
+    clashes = Clashes(fleet)
     var known = List<DeadEnd>()
-    deadlock = find(table, table.services(), edit known) else continue
+    deadlock = find(clashes, clashes.services(), edit known) else continue
     if not deadlock.cycle.is_empty() { continue }
 
     Wait { blocked, blocker } = deadlock.wait_for_finished(fleet)

@@ -58,18 +58,18 @@ pub fn plan(fleet: Fleet) -> Verdict {
     return :unrunnable(in_the_way)
   }
 
-  table = Clashes(fleet)
+  clashes = Clashes(fleet)
   var ends = List<DeadEnd>()
-  match search.find_order(table, table.services(), edit ends) {
+  match search.find_order(clashes, clashes.services(), edit ends) {
     :found(found) => {
-      order = stops.without_needless(table, found)
+      order = stops.without_needless(clashes, found)
       if not safety.check_order(fleet, order) { panic("the order that was found isn't safe") }
       if not safety.check_avoided(fleet, fleet) { panic("an avoided release wasn't left out") }
       :safe(order)
     }
     :impossible(_) => {
       if not dead_ends.check_impossible(fleet, ends) { panic("the search gave up too soon") }
-      choice = bridge_sites.choose(fleet, table, ends)
+      choice = bridge_sites.choose(fleet, clashes, ends)
       proposal = bridges.propose(fleet, choice.sites)
       if not amendments.check(fleet, proposal) { panic("the fleet wasn't amended as advised") }
       if not safety.check_order(proposal.fleet, proposal.order) { panic("the bridges don't work") }

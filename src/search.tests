@@ -5,9 +5,9 @@ import ./safety
 // Searches the whole fleet, and expects the answer to pass its check. It counts the dead ends too.
 fn outcome_of(file: Str) -> (Outcome, Int) {
   fleet = fleet_file.parse(file)
-  table = Clashes(fleet)
+  clashes = Clashes(fleet)
   var ends = List<DeadEnd>()
-  outcome = find_order(table, table.services(), edit ends)
+  outcome = find_order(clashes, clashes.services(), edit ends)
   match outcome {
     :found(order) => expect safety.check_order(fleet, order)
     :impossible(_) => expect dead_ends.check_impossible(fleet, ends)

@@ -23,10 +23,10 @@ test "the order stays safe, and has no stop left that could be skipped" {
   var shortened_count = 0
   for seed in 0..3000 {
     world = model.random_world(seed, max_releases: 7, marks: marks)
-    table = Clashes(fleet_file.parse(world.file()))
+    clashes = Clashes(fleet_file.parse(world.file()))
     var known = List<DeadEnd>()
-    :found(order) = search.find_order(table, table.services(), edit known) else continue
-    moves = without_needless(table, order).map(upgrade => (upgrade.service, upgrade.to))
+    :found(order) = search.find_order(clashes, clashes.services(), edit known) else continue
+    moves = without_needless(clashes, order).map(upgrade => (upgrade.service, upgrade.to))
     expect world.is_safe(moves) and not has_needless_stop(world, moves)
     if moves.size < order.size { shortened_count += 1 }
   }

@@ -10,9 +10,9 @@ test "a trial is stuck just when the model is, as bridges come and go" {
     fleet = runnable_fleet(world) else continue
     if world.has_safe_order() { continue }
 
-    table = Clashes(fleet)
-    gaps = table.services().flat_map(service => table.gaps(service))
-    var rng = random.new(seed), trial = Trial(fleet, table, []), sites = List<Pin>()
+    clashes = Clashes(fleet)
+    gaps = clashes.services().flat_map(service => clashes.gaps(service))
+    var rng = random.new(seed), trial = Trial(fleet, clashes, []), sites = List<Pin>()
     for _ in 0..8 {
       site = gaps[rng.below(gaps.size)]
       if sites.find_where(other => fleet.stretch(site).has(other)) is some(at) {
@@ -24,7 +24,7 @@ test "a trial is stuck just when the model is, as bridges come and go" {
 
       is_stuck =
         not world.with_bridges(sites.map(pin => (pin.service, pin.release))).has_safe_order()
-      expect (trial.stuck_among(table.services()) is not none) == is_stuck
+      expect (trial.stuck_among(clashes.services()) is not none) == is_stuck
       if is_stuck { stuck_count += 1 } else { freed_count += 1 }
     }
   }
