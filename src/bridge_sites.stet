@@ -125,21 +125,21 @@ fn mend(fleet: Fleet, clashes: Clashes, edit trial: Trial, group: [Int]) -> List
 }
 
 // Callers come first, then a gap that a required release asks for, then the callers in the cycle,
-// and then the gap nearest to where a service stops.
+// and then the gap nearest to the standstill.
 fn best_site(fleet: Fleet, trial: Trial, stuck: [Int], pairs: Map<Int, Int>, gaps: [Pin]) -> Pin {
-  (state, waits) = trial.careful_stop(stuck)
-  stops = Map.of(state, pin => (pin.service, pin.release))
+  (state, waits) = trial.patient_standstill(stuck)
+  running = Map.of(state, pin => (pin.service, pin.release))
   causes = waits.map(wait => wait.cause(fleet))
   by_callee = causes.group_by(cause => cause.callee.service)
   leaders = callers_in(deadlocks.cycle_in(state, waits), causes)
   callers = Set.of(stuck.filter(service => {
-    fleet.services[service].callees().any(callee => callee != service and stops.has(callee))
+    fleet.services[service].callees().any(callee => callee != service and running.has(callee))
   }))
 
   gaps.max_by(gap => {
     rejections = by_callee.get(gap.service) else []
     is_asked_for = rejections.any(cause => required_asks_for_gap(fleet, cause, gap))
-    distance = (gap.release - stops[gap.service]).abs()
+    distance = (gap.release - running[gap.service]).abs()
     is_leader = rejections.is_empty() or leaders.has(gap.service)
     role = (callers.has(gap.service), rejections.is_empty(), is_asked_for, is_leader)
     (role, -distance, pairs[gap.service])

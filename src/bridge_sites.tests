@@ -150,7 +150,7 @@ test "of two that call each other, the one whose range is in the way gets the br
   expect summary(each(db + api, api + db)).sites == ["api 1"]
 }
 
-test "a caller's bridge goes where it's needed, even beyond where the group comes to a stop" {
+test "a caller's bridge goes where it's needed, even beyond the group's standstill" {
   api = rollout("api", ["db"], ["1: *", "2 required: 1", "3: 1", "4: 2"])
   expect summary(rollout("db", [], ["1", "2"]) + api).sites == ["api 3"]
 }

@@ -19,7 +19,7 @@ pub fn Wait.cause(self, fleet: Fleet) -> BadCall {
 
 // A group of services that has no safe order even by itself, but has one without any one member.
 pub data Deadlock {
-  state: List<Pin>,   // where the members are, once they've upgraded until none can
+  state: List<Pin>,   // the members' standstill
   waits: List<Wait>,  // one for each of their later releases, up to the next that's required
   // each waits for the next, and the last for the first. It's empty if there's none
   cycle: List<Pin>,
@@ -53,14 +53,15 @@ pub fn stuck_group(clashes: Clashes, services: [Int], edit known: List<DeadEnd>)
 }
 
 // The deadlock of a stuck group. If its waits form no cycle, a service may just have finished too
-// soon, so it's made to wait for its neighbors' required releases.
+// soon, so the members are patient for as long as any of them can move.
 pub fn among(clashes: Clashes, members: [Int]) -> Deadlock {
-  hasty = stopped_at(clashes, search.standstill(clashes, members))
+  hasty = deadlock_at(clashes, search.standstill(clashes, members))
   if not hasty.cycle.is_empty() { return hasty }
-  stopped_at(clashes, search.patient_standstill(clashes, members))
+  patient = search.patient_standstill(clashes, members)
+  deadlock_at(clashes, search.standstill_from(clashes, patient))
 }
 
-fn stopped_at(clashes: Clashes, take state: List<Pin>) -> Deadlock {
+fn deadlock_at(clashes: Clashes, take state: List<Pin>) -> Deadlock {
   waits = state.flat_map(pin => waits_of(clashes, state, pin))
   Deadlock { state, waits, cycle: cycle_in(state, waits) }
 }

@@ -66,7 +66,7 @@ test "a release that's said to be blocked by a neighbor's one upgrade can't run 
   expect blocked_count > 30
 }
 
-// Five services have come to a stop, and each pair is one that waits and the one that it waits for.
+// Five services are at a standstill, and each pair is one that waits and the one that it waits for.
 fn cycle_of(pairs: [(Int, Int)]) -> List<Int> {
   state = List.filled_by(5, service => Pin { service, release: 0 })
   waits = pairs.map(((from, to)) => Wait { blocked: state[from].shifted(1), blocker: state[to] })

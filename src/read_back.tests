@@ -36,8 +36,9 @@ pub fn expect_true(file: Str, report: Str, avoided: [Label] = []) -> ignorable A
 
   groups = paragraphs(report, "Cycle: ") + paragraphs(report, "Blocked: ")
   expect not groups.is_empty()
-  expect Set.of(groups.map(text => stopped_at(text).map(label => copy label.service).sorted())).size
-    == groups.size
+  expect Set.of(
+    groups.map(text => standstill_in(text).map(label => copy label.service).sorted())
+  ).size == groups.size
   in_cycles = groups.flat_map(text => expect_stuck(listing, text))
   has_required = listing.services.any(entry => not entry.required().is_empty())
   for bridge in bridges {
@@ -269,12 +270,12 @@ fn expect_best_number(unedited: Listing, bridge: Label, listed: [Label]) {
   }
 }
 
-fn stopped_at(group: Str) -> List<Label> { labels_after(group, "Upgrades come to a stop at ") }
+fn standstill_in(group: Str) -> List<Label> { labels_after(group, "Upgrades come to a stop at ") }
 
 // Expects rule 4 of NOTES.md to hold of one printed group, and returns the services in its cycle,
 // if it has one.
 fn expect_stuck(listing: Listing, group: Str) -> List<Text> {
-  (world, lines, state) = (listing.world(), group.lines(), stopped_at(group))
+  (world, lines, state) = (listing.world(), group.lines(), standstill_in(group))
   members = state.map(label => listing.position(label.service))
   expect listing.complaints(state) == [] and not world.only(members).has_safe_order()
   for member in members {

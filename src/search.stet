@@ -50,9 +50,32 @@ pub fn try_order(
   }
 }
 
+// A standstill is where the members end up if they upgrade until none can.
+pub fn standstill(clashes: Clashes, members: [Int]) -> List<Pin> {
+  standstill_from(clashes, members.map(service => Pin { service, release: 0 }))
+}
+
+// The standstill of services that have already come as far as `start`.
+pub fn standstill_from(clashes: Clashes, start: [Pin]) -> List<Pin> {
+  members = start.map(pin => pin.service)
+  var search = Search(clashes, members, [])
+  for pin in start { search.run(pin) }
+  search.advance(members)
+  members.map(service => search.running(service))
+}
+
+// The standstill of patient members. None goes past the last of its releases that a neighbor's
+// required release works with, until that one has run.
+pub fn patient_standstill(clashes: Clashes, members: [Int]) -> List<Pin> {
+  too_far = left_behind(clashes, members)
+  var search = Search(clashes, members, too_far)
+  search.advance(members)
+  members.map(service => search.running(service))
+}
+
 // The dead ends in which one member has yet to run a required release, and another has gone past
 // all that it works with.
-pub fn left_behind(clashes: Clashes, members: [Int]) -> List<DeadEnd> {
+fn left_behind(clashes: Clashes, members: [Int]) -> List<DeadEnd> {
   present = Set.of(members)
   var ends = List<DeadEnd>()
   for service in members {
@@ -71,21 +94,6 @@ pub fn left_behind(clashes: Clashes, members: [Int]) -> List<DeadEnd> {
   }
 
   ends
-}
-
-// Where the members end up if they upgrade until none can, without entering these dead ends.
-pub fn standstill(clashes: Clashes, members: [Int], avoided: [DeadEnd] = []) -> List<Pin> {
-  var search = Search(clashes, members, avoided)
-  search.advance(members)
-  members.map(service => search.running(service))
-}
-
-// Where they end up if they first go as far as they can without leaving a required release behind.
-pub fn patient_standstill(clashes: Clashes, members: [Int]) -> List<Pin> {
-  var search = Search(clashes, members, [])
-  for pin in standstill(clashes, members, left_behind(clashes, members)) { search.run(pin) }
-  search.advance(members)
-  members.map(service => search.running(service))
 }
 
 // Each span of `state` has just the release that its service runs after `order`.

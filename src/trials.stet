@@ -105,10 +105,10 @@ pub fn Trial.stuck_group(edit self) -> List<Int>? {
   deadlocks.stuck_group(@clashes, @members, edit @known)
 }
 
-// Where these services come to a stop, and why, if none of them goes past the last of its releases
-// that a neighbor's required release works with until that one has run.
-pub fn Trial.careful_stop(self, services: [Int]) -> (List<Pin>, List<Wait>) {
-  state = search.standstill(@clashes, services, search.left_behind(@clashes, services))
+// The patient standstill of these services, and what each waits for there: a live release, or a
+// required one that has yet to run.
+pub fn Trial.patient_standstill(self, services: [Int]) -> (List<Pin>, List<Wait>) {
+  state = search.patient_standstill(@clashes, services)
   upcoming = state.flat_map(pin => {
     @clashes.required[pin.service]
       .filter(release => release > pin.release)
