@@ -1,6 +1,7 @@
 // Works out what each bridge release has to support.
-import ./demands { Trimmer, live_with }
+import ./demands { Trimmer }
 import ./fleets { Call, Fleet, Pin, Release, Upgrade }
+import ./orders { live_with }
 import ./versions { Version }
 
 // A caller's range, once it admits a bridge and any earlier one that it was widened for.

@@ -2,6 +2,7 @@
 import ./clashes { Clashes }
 import ./dead_ends { DeadEnd }
 import ./fleets { Fleet, Pin, Release, Upgrade }
+import ./orders
 import ./search { Outcome }
 import ./stops
 
@@ -13,7 +14,7 @@ const effort_limit = 1_000_000
 data Demand { bridge: Pin, other: Pin }
 
 fn Demand.arises_in(self, order: [Upgrade]) -> Bool {
-  overlaps(lifetime(order, @bridge), lifetime(order, @other))
+  orders.are_live_together(order, @bridge, @other)
 }
 
 // An order for a fleet with bridges, which is changed wherever that does away with a demand. No
@@ -195,26 +196,4 @@ fn difficulty(clashes: Clashes, bridges: Set<Pin>, demand: Demand) -> Int {
   }
 
   nearest
-}
-
-// The first and last upgrades during which a release is live, if it ever is.
-fn lifetime(order: [Upgrade], pin: Pin) -> (Int, Int)? {
-  first = if pin.release == 0 { 0 } else { try order.find_where(upgrade => upgrade.after() == pin) }
-  (first, order.find_where(upgrade => upgrade.before() == pin) else order.size)
-}
-
-fn overlaps(a: (Int, Int)?, b: (Int, Int)?) -> Bool {
-  a is some((a_first, a_last))
-    and b is some((b_first, b_last))
-    and a_first <= b_last
-    and b_first <= a_last
-}
-
-// The releases that are live at some time while the bridge is, itself included, each service's
-// oldest first.
-pub fn live_with(fleet: Fleet, order: [Upgrade], bridge: Pin) -> List<Pin> {
-  (first, last) = lifetime(order, bridge) else panic("no order can do without a bridge")
-  var live = List.filled_by(fleet.services.size, service => Pin { service, release: 0 })
-  for upgrade in order[..first] { live[upgrade.service] = upgrade.after() }
-  live + order[first..last + 1].map(upgrade => upgrade.after())
 }
