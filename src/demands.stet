@@ -3,7 +3,8 @@ import ./clashes { Clashes }
 import ./dead_ends { DeadEnd }
 import ./fleets { Fleet, Pin, Release, Upgrade }
 import ./orders
-import ./search { Outcome }
+import ./search
+import ./shortcuts { Shortcuts }
 import ./stops
 
 // The most upgrades that one search for an order without some demand may consider. README.md states
@@ -22,10 +23,7 @@ fn Demand.arises_in(self, order: [Upgrade]) -> Bool {
 pub type Trimmer {
   pub readonly bridges: List<Pin>,
   pub readonly order: List<Upgrade>,
-  // The services that were last stuck without a demand, and without any between the same two
-  // services. They tend to be stuck again.
-  suspects_by_demand: Map<Demand, List<Int>> = Map(),
-  suspects_by_pair: Map<(Int, Int), List<Int>> = Map(),
+  shortcuts: Shortcuts,
 }
 
 // Each bridge is a draft, with the ranges of the release before it. The first order keeps as close
@@ -37,8 +35,8 @@ pub fn Trimmer.new(fleet: Fleet, take bridges: List<Pin>) -> Trimmer {
   :found(order) = search.find_order(clashes, clashes.services(), edit known)
     else panic("the sites break every deadlock")
 
-  var trimmer = Trimmer { bridges, order }
-  trimmer.drop_needless(edit clashes, demands, edit known, Int.max_value())
+  var trimmer = Trimmer { bridges, order, shortcuts: Shortcuts(known) }
+  trimmer.drop_needless(edit clashes, demands, Int.max_value())
   trimmer.order = stops.without_needless(clashes, trimmer.order)
   trimmer
 }
@@ -51,17 +49,12 @@ pub fn Trimmer.trim(edit self, take fleet: Fleet) {
     fleet.release(bridge) = Release { ..fleet.release(bridge), calls: [], is_marked: true }
   }
 
-  var clashes = Clashes(fleet), known = List<DeadEnd>()
+  var clashes = Clashes(fleet)
   widenings = clashes_of(clashes, @bridges).filter(demand => demand.arises_in(@order))
   for demand in widenings { clashes.remove(demand.bridge, demand.other) }
 
   before = copy @order
-  @drop_needless(
-    edit clashes,
-    hardest_first(clashes, @bridges, widenings),
-    edit known,
-    effort_limit,
-  )
+  @drop_needless(edit clashes, hardest_first(clashes, @bridges, widenings), effort_limit)
 
   // A bridge only takes on a new call to spare a widening. An order that was changed for that took
   // no care over what the bridges call, so those calls are all chosen afresh.
@@ -76,10 +69,25 @@ pub fn Trimmer.trim(edit self, take fleet: Fleet) {
     }
   }
 
-  // A search that was given up may have left dead ends that would slow all of the next ones.
-  known.clear()
-  @drop_needless(edit clashes, hardest_first(clashes, @bridges, calls), edit known, effort_limit)
+  @drop_needless(edit clashes, hardest_first(clashes, @bridges, calls), effort_limit)
   @order = stops.without_needless(clashes, @order)
+}
+
+// Makes a clash of each demand in turn, unless that leaves no order. More clashes can't bring an
+// order back, so those that are left are all needed, apart from any whose search was given up.
+fn Trimmer.drop_needless(edit self, edit clashes: Clashes, demands: [Demand], max_effort: Int) {
+  for demand in demands {
+    clashes.add(demand.bridge, demand.other)
+    if not demand.arises_in(@order) { continue }
+    match @shortcuts.find_order(clashes, (demand.bridge, demand.other), max_effort) {
+      some(without) => @order = without
+      none => clashes.remove(demand.bridge, demand.other)
+    }
+  }
+
+  // The next pass may have other clashes. Even if it doesn't, a search that was given up may have
+  // left dead ends that would slow all of its searches.
+  @shortcuts.forget_dead_ends()
 }
 
 fn clashes_of(clashes: Clashes, bridges: [Pin]) -> List<Demand> {
@@ -98,89 +106,6 @@ fn possible_calls(fleet: Fleet, bridges: [Pin]) -> List<Demand> {
 fn hardest_first(clashes: Clashes, bridges: [Pin], demands: [Demand]) -> List<Demand> {
   unlisted = Set.of(bridges)
   demands.sorted_by(demand => -difficulty(clashes, unlisted, demand))
-}
-
-// Makes a clash of each demand in turn, unless that leaves no order. More clashes can't bring an
-// order back, so those that are left are all needed, apart from any whose search was given up.
-fn Trimmer.drop_needless(
-  edit self,
-  edit clashes: Clashes,
-  demands: [Demand],
-  edit known: List<DeadEnd>,
-  max_effort: Int,
-) {
-  for demand in demands {
-    clashes.add(demand.bridge, demand.other)
-    if not demand.arises_in(@order) { continue }
-
-    pair = (demand.bridge.service, demand.other.service)
-    suspects = @suspects_by_demand.get(demand) else @suspects_by_pair.get(pair) else []
-    known_before = known.size
-    outcome = order_for_all(clashes, pair, suspects, edit known, max_effort)
-    if outcome is some(:found(without)) {
-      @order = without
-      continue
-    }
-
-    if outcome is some(:impossible(end)) {
-      @suspects_by_demand[demand] = end.services()
-      @suspects_by_pair[pair] = end.services()
-    }
-
-    clashes.remove(demand.bridge, demand.other)
-
-    // Dead ends with required releases are the ones that each search would have to learn again. If
-    // this one was given up, the next may get further with the others too.
-    learned = known.split_off(known_before).filter(end => not may_rely_on(end, demand))
-    known.append(learned.filter(end => outcome is none or has_required(clashes, end)))
-  }
-}
-
-// A dead end only holds because of a demand's clash if both of its releases can still run there.
-fn may_rely_on(end: DeadEnd, demand: Demand) -> Bool {
-  [demand.bridge, demand.other].all(pin => {
-    end.spans.any(span => span.service == pin.service and span.low <= pin.release)
-  })
-}
-
-fn has_required(clashes: Clashes, end: DeadEnd) -> Bool {
-  end.spans.any(span => not clashes.required[span.service].is_empty())
-}
-
-// If a few services are stuck by themselves, that's far quicker to learn without the others. So
-// this first tries the pair that has a new clash, and the suspects, with and without some
-// neighbors.
-fn order_for_all(
-  clashes: Clashes,
-  pair: (Int, Int),
-  suspects: [Int],
-  edit known: List<DeadEnd>,
-  max_effort: Int,
-) -> Outcome? {
-  var effort = max_effort
-  both = Set.of([pair.0, pair.1]).keys()
-  shared = clashes.neighbors[pair.0].intersection(clashes.neighbors[pair.1]).keys()
-  likely = if suspects.is_empty() { both[..] } else { suspects }
-  groups = [copy both, (copy both) + shared, copy likely, with_required_neighbors(clashes, likely)]
-  for group in Set.of(groups.sorted_by(members => members.size)) {
-    outcome = try search.try_order(clashes, group, edit known, edit effort)
-    if outcome is :impossible(_) { return outcome }
-  }
-
-  search.try_order(clashes, clashes.services(), edit known, edit effort)
-}
-
-// It may take a neighbor's required release to hold these services back. One that most of the fleet
-// depends on would bring in too many for that to be quick.
-fn with_required_neighbors(clashes: Clashes, services: [Int]) -> List<Int> {
-  var nearby = Set.of(services)
-  for service in services {
-    neighbors = clashes.neighbors[service]
-    if 2 * neighbors.size > clashes.neighbors.size { continue }
-    nearby.extend(neighbors.keys().filter(other => not clashes.required[other].is_empty()))
-  }
-
-  nearby.keys()
 }
 
 // How hard a demand is: the distance from the bridge to the nearest listed release that meets it.
