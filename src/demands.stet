@@ -35,6 +35,8 @@ pub fn Trimmer.new(fleet: Fleet, take bridges: List<Pin>) -> Trimmer {
   :found(order) = search.find_order(clashes, clashes.services(), edit known)
     else panic("the sites break every deadlock")
 
+  // These searches have no bound, because the bridges' numbers and gaps are chosen to suit this
+  // order. Giving one up could change those, and README.md's bound may only leave a demand in.
   var trimmer = Trimmer { bridges, order, shortcuts: Shortcuts(known) }
   trimmer.drop_needless(edit clashes, demands, Int.max_value())
   trimmer.order = stops.without_needless(clashes, trimmer.order)
@@ -50,27 +52,37 @@ pub fn Trimmer.trim(edit self, take fleet: Fleet) {
   }
 
   var clashes = Clashes(fleet)
-  widenings = clashes_of(clashes, @bridges).filter(demand => demand.arises_in(@order))
-  for demand in widenings { clashes.remove(demand.bridge, demand.other) }
+  widenings = clashes_of(clashes, @bridges)
+  order_before = copy @order
+  @trim_widenings(edit clashes, widenings)
 
-  before = copy @order
-  @drop_needless(edit clashes, hardest_first(clashes, @bridges, widenings), effort_limit)
+  settled = Set.of(widenings)
+  calls = possible_calls(fleet, @bridges).filter(call => not settled.has(call))
+  @trim_calls(edit clashes, calls, is_new_order: @order != order_before)
+  @order = stops.without_needless(clashes, @order)
+}
 
-  // A bridge only takes on a new call to spare a widening. An order that was changed for that took
-  // no care over what the bridges call, so those calls are all chosen afresh.
-  is_changed = @order != before
-  settled = Set.of(widenings + clashes_of(clashes, @bridges))
-  var calls = List<Demand>()
-  for demand in possible_calls(fleet, @bridges).filter(call => not settled.has(call)) {
-    if is_changed or demand.arises_in(@order) {
-      calls.push(demand)
+// Of the `possible` widenings, which are all clashes so far, only those in the order are allowed.
+fn Trimmer.trim_widenings(edit self, edit clashes: Clashes, possible: [Demand]) {
+  allowed = possible.filter(demand => demand.arises_in(@order))
+  for demand in allowed { clashes.remove(demand.bridge, demand.other) }
+  @drop_needless(edit clashes, hardest_first(clashes, @bridges, allowed), effort_limit)
+}
+
+// A bridge only takes on a new call to spare a widening, so of the `possible` calls, only those in
+// the order are allowed. But an order that was just changed to spare one took no care over what the
+// bridges call, so then they're all chosen afresh.
+fn Trimmer.trim_calls(edit self, edit clashes: Clashes, possible: [Demand], is_new_order: Bool) {
+  var allowed = List<Demand>()
+  for demand in possible {
+    if is_new_order or demand.arises_in(@order) {
+      allowed.push(demand)
     } else {
       clashes.add(demand.bridge, demand.other)
     }
   }
 
-  @drop_needless(edit clashes, hardest_first(clashes, @bridges, calls), effort_limit)
-  @order = stops.without_needless(clashes, @order)
+  @drop_needless(edit clashes, hardest_first(clashes, @bridges, allowed), effort_limit)
 }
 
 // Makes a clash of each demand in turn, unless that leaves no order. More clashes can't bring an
