@@ -35,12 +35,18 @@ pub fn propose(fleet: Fleet, sites: [Pin]) -> Proposal {
   }
 
   // Only now do avoided numbers count, so advice that has none is as if they weren't listed.
-  draft.settle(avoiding: true)
+  draft.taken = fleet.services.map(service => service.avoided.map(release => release.version))
+  draft.settle()
   draft.proposal()
 }
 
 // The fleet with bridges that have their numbers, but not yet their ranges.
-type Draft { fleet: Fleet, sites: List<Pin>, trimmer: Trimmer }
+type Draft {
+  fleet: Fleet,
+  sites: List<Pin>,
+  trimmer: Trimmer,
+  taken: List<List<Version>>,  // for each service, the numbers that its bridges can't have
+}
 
 fn Draft.new(take fleet: Fleet, take sites: List<Pin>) -> Draft {
   var pins = List<Pin>()
@@ -51,24 +57,25 @@ fn Draft.new(take fleet: Fleet, take sites: List<Pin>) -> Draft {
   }
 
   trimmer = Trimmer(fleet, pins)
-  var draft = Draft { fleet, sites, trimmer }
-  draft.renumber(avoiding: false)
+  taken = fleet.services.map(_ => List<Version>())
+  var draft = Draft { fleet, sites, trimmer, taken }
+  draft.renumber()
   draft.trimmer.trim(draft.fleet)
-  draft.settle(avoiding: false)
+  draft.settle()
   draft
 }
 
 // The best numbers depend on the order, and the best order on the numbers. This ends because the
 // order only changes to ask for less, and no change of a free number adds to the widenings.
-fn Draft.settle(edit self, avoiding: Bool) {
-  while @renumber(avoiding) { @trimmer.trim(@fleet) }
+fn Draft.settle(edit self) {
+  while @renumber() { @trimmer.trim(@fleet) }
 }
 
 // Gives each bridge the number that suits the order best, and returns whether any has changed.
-fn Draft.renumber(edit self, avoiding: Bool) -> ignorable Bool {
+fn Draft.renumber(edit self) -> ignorable Bool {
   var has_changed = false
   for bridge in @trimmer.bridges {
-    version = @best_version(bridge, avoiding)
+    version = @best_version(bridge)
     if version.rank != @fleet.release(bridge).version.rank { has_changed = true }
     @fleet.release(bridge).version = version
   }
@@ -76,17 +83,17 @@ fn Draft.renumber(edit self, avoiding: Bool) -> ignorable Bool {
   has_changed
 }
 
-fn Draft.best_version(self, bridge: Pin, avoiding: Bool) -> Version {
+fn Draft.best_version(self, bridge: Pin) -> Version {
   ranges = live_with(@fleet, @trimmer.order, bridge)
     .filter(pin => not @trimmer.bridges.has(pin))
     .filter_map(pin => @fleet.release(pin).call_to(bridge.service)?.range)
   (low, high) = (@fleet.release(bridge.shifted(-1)), @fleet.release(bridge.shifted(1)))
-  avoided = @fleet.services[bridge.service].avoided.map(release => release.version)
+  taken = @taken[bridge.service]
 
-  // Leaving the avoided numbers out from the start could change which of the others wins a tie.
+  // Leaving the taken numbers out from the start could change which of the others wins a tie.
   usual = versions.best_between(low.version, high.version, ranges)
-  if avoiding and usual.is_among(avoided) {
-    versions.best_between(low.version, high.version, ranges, avoided)
+  if usual.is_among(taken) {
+    versions.best_between(low.version, high.version, ranges, taken)
   } else {
     usual
   }
