@@ -2,6 +2,7 @@
 //
 // It adds bridges that work with everything to one stuck group after another, until the fleet has a
 // safe order. It then takes away those that the order can do without.
+import ./asked_gaps
 import ./clashes { Clashes }
 import ./dead_ends { DeadEnd }
 import ./deadlocks { Deadlock }
@@ -42,7 +43,7 @@ pub fn choose(fleet: Fleet, clashes: Clashes, take known: List<DeadEnd>) -> Choi
 
   // In a trial, any of a service's bridges will do for a required release that needs an unlisted
   // version. So the stretch where that version belongs gets one too, and is the last to lose it.
-  missing = missing_versions(fleet)
+  missing = asked_gaps.missing_versions(fleet)
   for gap in missing {
     if trial.has_bridge(gap) { continue }
     trial.add_bridge(gap)
@@ -64,18 +65,6 @@ pub fn choose(fleet: Fleet, clashes: Clashes, take known: List<DeadEnd>) -> Choi
     deadlocks: found,
     sites: by_service.flat_map(own => own.sorted_by(site => site.release)),
   }
-}
-
-// The gaps that required releases ask for, in services of which they admit no listed release.
-fn missing_versions(fleet: Fleet) -> Set<Pin> {
-  var missing = Set<Pin>()
-  for call in fleet.required_calls() {
-    listed = fleet.pins(call.service)
-    if listed.any(pin => call.range.admits(fleet.release(pin).version)) { continue }
-    missing.extend(listed[..listed.size - 1].filter(gap => fleet.asks_for_gap(call.range, gap)))
-  }
-
-  missing
 }
 
 // If no member has a required release, one bridge anywhere in the cycle frees the group.
@@ -138,17 +127,12 @@ fn best_site(fleet: Fleet, trial: Trial, stuck: [Int], pairs: Map<Int, Int>, gap
 
   gaps.max_by(gap => {
     rejections = by_callee.get(gap.service) else []
-    is_asked_for = rejections.any(cause => required_asks_for_gap(fleet, cause, gap))
+    is_asked_for = asked_gaps.is_asked_for(fleet, rejections, gap)
     distance = (gap.release - running[gap.service]).abs()
     is_leader = rejections.is_empty() or leaders.has(gap.service)
     role = (callers.has(gap.service), rejections.is_empty(), is_asked_for, is_leader)
     (role, -distance, pairs[gap.service])
   }) else panic("a group with a bridge in every stretch isn't stuck")
-}
-
-fn required_asks_for_gap(fleet: Fleet, cause: BadCall, gap: Pin) -> Bool {
-  call = fleet.release(cause.caller).call_to(gap.service) else panic("a cause is a call")
-  fleet.is_required(cause.caller) and fleet.asks_for_gap(call.range, gap)
 }
 
 // The deadlocks between this service and just one of the others.

@@ -1,4 +1,5 @@
 // Works out what each bridge release has to support.
+import ./asked_gaps { Request }
 import ./demands { Trimmer }
 import ./fleets { Call, Fleet, Pin, Release, Upgrade }
 import ./orders { live_with }
@@ -27,7 +28,9 @@ pub fn propose(fleet: Fleet, sites: [Pin]) -> Proposal {
   loop {
     // A bridge moves at most once, so this ends even if required releases pull it both ways.
     wanted = List.filled_by(sites.size, at => {
-      if draft.sites[at] == sites[at] { draft.wanted_site(fleet, at) } else { draft.sites[at] }
+      site = draft.sites[at]
+      if site != sites[at] { return site }
+      asked_gaps.most_asked_for(fleet, draft.requests(site.service), site)
     })
 
     if wanted == draft.sites { break }
@@ -53,7 +56,8 @@ fn Draft.new(take fleet: Fleet, take sites: List<Pin>) -> Draft {
   required_calls = fleet.required_calls()
   for site in sites {
     place = site.shifted(pins.count(pin => pin.service == site.service))
-    pins.push(insert_draft(edit fleet, place, required_calls))
+    version = asked_gaps.first_number(fleet, required_calls, place)
+    pins.push(insert_draft(edit fleet, place, version))
   }
 
   trimmer = Trimmer(fleet, pins)
@@ -99,23 +103,18 @@ fn Draft.best_version(self, bridge: Pin) -> Version {
   }
 }
 
-// A required release that would be widened for one of a service's bridges may ask for a version in
-// another gap. Returns the gap in this bridge's stretch that the most ask for, in the `listed`
-// fleet.
-fn Draft.wanted_site(self, listed: Fleet, at: Int) -> Pin {
-  site = @sites[at]
-  var votes = Map.of(listed.stretch(site), gap => (gap, 0))
-  for bridge in @trimmer.bridges.filter(pin => pin.service == site.service) {
+// What required releases ask of the bridges of this service that they run beside.
+fn Draft.requests(self, service: Int) -> List<Request> {
+  var requests = List<Request>()
+  for bridge in @trimmer.bridges.filter(pin => pin.service == service) {
     for caller in live_with(@fleet, @trimmer.order, bridge).filter(pin => @fleet.is_required(pin)) {
-      call = @fleet.release(caller).call_to(site.service) else continue
+      call = @fleet.release(caller).call_to(service) else continue
       is_served = call.range.admits(@fleet.release(bridge).version)
-      for gap in if is_served { [site] } else { votes.keys() } {
-        if listed.asks_for_gap(call.range, gap) { votes.increment(gap) }
-      }
+      requests.push(Request { range: call.range, is_served })
     }
   }
 
-  votes.keys().max_by(gap => (votes[gap], gap == site)) else panic("a stretch has a gap")
+  requests
 }
 
 fn Draft.proposal(self) -> Proposal {
@@ -129,19 +128,10 @@ fn Draft.proposal(self) -> Proposal {
   Proposal { fleet, bridges, order }
 }
 
-// A bridge starts out as a copy of the release before it, without any mark. If required releases
-// ask for a version there, it has that number, so that the first order runs them beside it.
-fn insert_draft(edit fleet: Fleet, site: Pin, required_calls: [Call]) -> Pin {
-  base = fleet.release(site)
-  asking = required_calls
-    .filter(call => call.service == site.service and fleet.asks_for_gap(call.range, site))
-    .map(call => call.range)
-  version = versions.best_between(base.version, fleet.release(site.shifted(1)).version, asking)
-  fleet.services[site.service].releases.insert(site.release + 1, Release {
-    version,
-    calls: base.calls,
-  })
-
+// A bridge starts out with the calls of the release before it, and no mark.
+fn insert_draft(edit fleet: Fleet, site: Pin, take version: Version) -> Pin {
+  draft = Release { version, calls: fleet.release(site).calls }
+  fleet.services[site.service].releases.insert(site.release + 1, draft)
   site.shifted(1)
 }
 

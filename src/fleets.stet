@@ -58,14 +58,6 @@ pub fn Fleet.required_calls(self) -> List<Call> {
     .flat_map(pin => copy @release(pin).calls)
 }
 
-// The range admits a version between the release at `gap` and the next, but neither of those.
-pub fn Fleet.asks_for_gap(self, range: VersionRange, gap: Pin) -> Bool {
-  (low, high) = (@release(gap).version, @release(gap.shifted(1)).version)
-  not range.admits(low)
-    and not range.admits(high)
-    and range.admits(versions.best_between(low, high, [range]))
-}
-
 // A bridge does the work of the releases on both sides of it, so it calls whatever either does.
 pub fn Fleet.callees_around(self, bridge: Pin) -> List<Int> {
   calls = [-1, 1].flat_map(side => @release(bridge.shifted(side)).calls.map(call => call.service))
