@@ -1,13 +1,11 @@
-// Which services get a bridge, and where in their rollouts.
+// Which services get a bridge, and where in their rollouts. asked_gaps.tests has the cases in which
+// a required release asks for a place.
 import random
 import server/scenarios
 import ./bridges { proposal_for }
 import ./fleet_file
-import ./listings
 import ./main { expect_report }
 import ./model
-import ./read_back
-import ./report { report_for }
 import ./runnable { runnable_fleet }
 
 test "the chosen services are enough, and none could be left out" {
@@ -26,7 +24,7 @@ test "the chosen services are enough, and none could be left out" {
 }
 
 // Each release is its version, any mark, and after a colon its range for each of the `callees`.
-fn rollout(name: Str, callees: [Str], releases: [Str]) -> Text {
+pub fn rollout(name: Str, callees: [Str], releases: [Str]) -> Text {
   var text = "service {name} from 1 to {releases.size}\n"
   for release in releases {
     (version, range) = release.cut(':')
@@ -40,9 +38,9 @@ fn rollout(name: Str, callees: [Str], releases: [Str]) -> Text {
 }
 
 // `sites` names the releases that the bridges follow.
-data Summary { deadlock_count: Int, sites: List<Text> }
+pub data Summary { deadlock_count: Int, sites: List<Text> }
 
-fn summary(file: Str) -> Summary {
+pub fn summary(file: Str) -> Summary {
   fleet = fleet_file.parse(file)
   choice = choose(fleet, Clashes(fleet), [])
   Summary {
@@ -160,20 +158,6 @@ test "a service that's a caller in one stretch isn't given its own caller's brid
   api = rollout("api", ["db"], ["1: 1", "2 required: 2", "3: 2"])
   web = rollout("web", ["api"], ["1: <3", "2: 3"])
   expect summary(each(db + api + web, web + api + db)).sites == ["api 1", "web 1"]
-}
-
-test "a bridge goes to the stretch that a required release needs, if either would do" {
-  db = rollout("db", [], ["1", "2 required", "3"])
-  api = rollout("api", ["db"], ["1: *", "2 required: 99", "3: *"])
-  web = rollout("web", ["db"], ["1: *", "2 required: 2.5", "3: *"])
-  expect summary(each(db + api + web, web + api + db)).sites == ["db 2"]
-}
-
-test "the service that's called gets its bridge where the missing version belongs" {
-  mark = each("", " required")
-  db = rollout("db", [], ["1", "2{mark}", "3{mark}", "4", "5"])
-  api = rollout("api", ["db"], ["1: *", "2 required: 2.5", "3: *"])
-  expect summary(db + api).sites == ["db 2"]
 }
 
 test "each stretch may get a bridge, and the group is shown once" with scenarios {
@@ -298,59 +282,6 @@ test "a caller gets the bridge, though it has a caller of its own" with scenario
     """)
 }
 
-test "a bridge goes where a required release needs it, whichever cycle it's first needed for"
-    with scenarios {
-  input = """
-    service api from 1 to 3
-      release 1
-        calls db 1
-      release 2
-        calls db 2
-      release 3
-        calls db 2
-    service db from 1 to 2
-      release 1
-      release 2
-    service web from 1 to 3
-      release 1
-        calls api *
-        calls db *
-      release 2 required
-        calls api 2.5
-        calls db 2
-      release 3
-        calls api *
-        calls db 2
-    """
-  expect_report(input, 1, """
-    No safe order exists among the listed releases.
-
-    Cycle: api -> db -> api (each waits for the next)
-      Upgrades come to a stop at api 1, db 1:
-        api can't go to 2, because api 2 needs db 2, not 1
-        api can't go to 3, because api 3 needs db 2, not 1
-        db can't go to 2, because api 1 needs db 1, not 2
-
-    Blocked: web waits for api, which is at its target
-      Upgrades come to a stop at api 3, web 1:
-        web can't go to 2, because web 2 needs api 2.5, not 3
-
-    Bridge release needed: api 2.5 (between 2 and 3)
-      It has to be able to call db 1, db 2.
-      It has to serve web 1, web 2, web 3.
-      List it in the file as:
-        release 2.5
-          calls db 1 || 2
-
-    Once that bridge exists, this order is safe:
-      1.  api  1 -> 2.5  (bridge)
-      2.  db   1 -> 2
-      3.  web  1 -> 2    (required stop)
-      4.  web  2 -> 3
-      5.  api  2.5 -> 3
-    """)
-}
-
 test "a caller gets the bridge, though it also calls its own copies" {
   file = """
     service db from 1 to 2
@@ -370,106 +301,4 @@ test "a caller gets the bridge, though it also calls its own copies" {
   proposal = proposal_for(file)
   [bridge] = proposal.bridges else panic("expected one bridge")
   expect proposal.fleet.services[bridge.pin.service].name == "api" and bridge.widened.is_empty()
-}
-
-// Adds a service whose required release needs a version of the callee that comes after `site`.
-fn with_demanding_caller(file: Str, site: model.Move, seed: Int) -> Text {
-  (callee, needed) = ("s{site.0}", "{site.1 + 1}.5")
-  web = """
-    service web from 1 to 3
-    release 1
-    calls {callee} *
-    release 2 required
-    calls {callee} {needed}
-    release 3
-    calls {callee} *
-
-    """
-  if seed % 2 == 0 { web + file } else { file + web }
-}
-
-test "a required release gets the version that it needs, if a bridge could be moved there" {
-  set_time_limit(120s)
-  marks = each(0.0, 0.4)
-  var served_count = 0
-  for seed in 0..1500 {
-    world = model.random_world(seed, max_services: 3, max_releases: 5, marks: marks)
-    var rng = random.new(seed)
-    callee = rng.below(world.services.size)
-    if world.services[callee].size == 1 { continue }
-    wanted = (callee, rng.below(world.services[callee].size - 1))
-    file = with_demanding_caller(world.file(), wanted, seed)
-    report = report_for(file)
-    if read_back.expect_true(file, report) != :stuck { continue }
-    if report.contains("needed: s{callee} {wanted.1 + 1}.5 ") {
-      served_count += 1
-      continue
-    }
-
-    // The model's bridges work with everything.
-    (_, bridges) = read_back.expect_order_works(listings.read(file), report)
-    sites = bridges.map(bridge => {
-      service = bridge.service[1..].to_int() else panic("expected a model's service")
-      (service, listings.numbers(bridge.version)[0] - 1)
-    })
-
-    for moved in sites.filter(site => site.0 == callee) {
-      others = sites.filter(site => site != moved)
-      expect not world.with_bridges(others + [wanted]).has_safe_order()
-    }
-  }
-
-  expect served_count > 500
-}
-
-// A second bridge, api 2.5, would spare the widening. README.md gives that limit.
-test "no bridge is added only to spare a widening, even that of a required release" with scenarios {
-  input = """
-    service api from 1 to 3
-      release 1
-        calls db 1
-      release 2 required
-        calls db 2
-      release 3
-        calls db 2
-    service db from 1 to 2
-      release 1
-      release 2
-    service web from 1 to 3
-      release 1
-        calls api *
-      release 2 required
-        calls api 2.5
-      release 3
-        calls api *
-    """
-  expect_report(input, 1, """
-    No safe order exists among the listed releases.
-
-    Cycle: api -> db -> api (each waits for the next)
-      Upgrades come to a stop at api 1, db 1:
-        api can't go to 2, because api 2 needs db 2, not 1
-        db can't go to 2, because api 1 needs db 1, not 2
-
-    Blocked: web waits for api, which is at its target
-      Upgrades come to a stop at api 3, web 1:
-        web can't go to 2, because web 2 needs api 2.5, not 3
-
-    Bridge release needed: api 1.0.1 (between 1 and 2)
-      It has to be able to call db 1, db 2.
-      It has to serve web 1, web 2, web 3.
-      List it in the file as:
-        release 1.0.1
-          calls db 1 || 2
-      Widen the range of web 2 to admit it:
-          calls api 2.5 || 1.0.1
-
-    Once that bridge exists, this order is safe:
-      1.  api  1 -> 1.0.1  (bridge)
-      2.  db   1 -> 2
-      3.  web  1 -> 2      (required stop)
-      4.  web  2 -> 3
-      5.  api  1.0.1 -> 2  (required stop)
-      6.  api  2 -> 3
-    """)
 }

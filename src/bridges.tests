@@ -56,66 +56,6 @@ test "a bridge takes a number that its callers already admit" {
   expect proposal.fleet.release(bridge.pin).version.text == "2.0" and bridge.widened.is_empty()
 }
 
-test "a bridge moves for a required release that can't run beside the listed one that it admits" {
-  proposal = proposal_for("""
-    service api from 1 to 3
-      release 1
-        calls db 1
-      release 2
-        calls db 2
-      release 3
-        calls db 2
-    service db from 1 to 2
-      release 1
-      release 2
-    service web from 1 to 3
-      release 1
-        calls api *
-        calls db *
-      release 2 required
-        calls api 1 || 2.5
-        calls db 2
-      release 3
-        calls api *
-        calls db 2
-    """)
-  [bridge] = proposal.bridges else panic("expected one bridge")
-  expect proposal.fleet.release(bridge.pin).version.text == "2.5" and bridge.widened.is_empty()
-}
-
-test "a required release runs beside the bridge that it asks for, and not its service's other" {
-  proposal = proposal_for("""
-    service api from 1 to 3
-      release 1
-        calls api 1 || 3
-        calls db *
-      release 2 required
-        calls api <=1 || 2
-        calls db 1.5
-      release 3
-        calls api *
-        calls db *
-    service web from 1 to 4
-      release 1
-        calls api *
-      release 2 required
-        calls api 1
-      release 3 required
-        calls api 2.5
-      release 4
-        calls api >=2
-    service db from 1 to 3
-      release 1
-        calls db 1 || 3
-      release 2
-        calls db <=2
-      release 3
-        calls db *
-    """)
-  expect proposal.bridges.map(bridge => copy proposal.fleet.release(bridge.pin).version.text)
-    == ["1.0.1", "2.5", "1.5"]
-}
-
 test "a range that's widened for two bridges gains one at a time" {
   fleet = fleet_file.parse("""
     service db from 1 to 3
