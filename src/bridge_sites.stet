@@ -5,8 +5,9 @@
 import ./asked_gaps
 import ./clashes { Clashes }
 import ./dead_ends { DeadEnd }
-import ./deadlocks { Deadlock }
-import ./fleets { BadCall, Fleet, Pin }
+import ./deadlocks { Deadlock, stuck_pairs }
+import ./fleets { Fleet, Pin }
+import ./site_ranks
 import ./trials { Trial }
 
 pub data Choice {
@@ -24,7 +25,7 @@ pub fn choose(fleet: Fleet, clashes: Clashes, take known: List<DeadEnd>) -> Choi
     var added = List<Pin>()
     if group.all(service => clashes.required[service].is_empty()) {
       deadlock = deadlocks.among(clashes, group)
-      added.push(site_in_cycle(fleet, clashes, rest, deadlock))
+      added.push(site_ranks.best_in_cycle(fleet, clashes, rest, deadlock))
       trial.add_bridge(added[0])
       found.push_unique(deadlock)
     } else {
@@ -67,26 +68,6 @@ pub fn choose(fleet: Fleet, clashes: Clashes, take known: List<DeadEnd>) -> Choi
   }
 }
 
-// If no member has a required release, one bridge anywhere in the cycle frees the group.
-fn site_in_cycle(fleet: Fleet, clashes: Clashes, rest: [Int], deadlock: Deadlock) -> Pin {
-  // A bridge can bring wider ranges of its own, but a caller's range would have to be changed.
-  causes = deadlock.waits.map(wait => wait.cause(fleet))
-  leaders = callers_in(deadlock.cycle, causes)
-  deadlock.cycle.max_by(pin => {
-    is_rejected = causes.any(cause => cause.callee.service == pin.service)
-    (not is_rejected, leaders.has(pin.service), stuck_pairs(clashes, rest, pin.service).size)
-  }) else panic("a cycle has a service")
-}
-
-// The services in a cycle that reject another in it, and aren't rejected by another in it.
-fn callers_in(cycle: [Pin], causes: [BadCall]) -> Set<Int> {
-  members = Set.of(cycle.map(pin => pin.service))
-  calls = causes
-    .map(cause => (cause.caller.service, cause.callee.service))
-    .filter(((caller, callee)) => caller != callee and members.has(caller) and members.has(callee))
-  Set.of(calls.map(call => call.0)).difference(Set.of(calls.map(call => call.1)))
-}
-
 // Frees a group that has required releases, and returns the sites of the bridges that it adds. It
 // may take several, and a bridge may not help, so it adds the best until they're enough.
 fn mend(fleet: Fleet, clashes: Clashes, edit trial: Trial, group: [Int]) -> List<Pin> {
@@ -94,7 +75,7 @@ fn mend(fleet: Fleet, clashes: Clashes, edit trial: Trial, group: [Int]) -> List
   var tried = List<Pin>()
   while trial.stuck_among(group) is some(stuck) {
     gaps = stuck.flat_map(service => clashes.gaps(service)).filter(gap => not trial.has_bridge(gap))
-    site = best_site(fleet, trial, stuck, pairs, gaps)
+    site = site_ranks.best_gap(fleet, trial, stuck, pairs, gaps)
     trial.add_bridge(site)
     tried.push(site)
   }
@@ -105,41 +86,10 @@ fn mend(fleet: Fleet, clashes: Clashes, edit trial: Trial, group: [Int]) -> List
   for site in reverse tried {
     trial.remove_bridge(site)
     stuck = trial.stuck_among(group) else continue
-    placed = best_site(fleet, trial, stuck, pairs, fleet.stretch(site))
+    placed = site_ranks.best_gap(fleet, trial, stuck, pairs, fleet.stretch(site))
     trial.add_bridge(placed)
     kept.push(placed)
   }
 
   kept
-}
-
-// Callers come first, then a gap that a required release asks for, then the callers in the cycle,
-// and then the gap nearest to the standstill.
-fn best_site(fleet: Fleet, trial: Trial, stuck: [Int], pairs: Map<Int, Int>, gaps: [Pin]) -> Pin {
-  (state, waits) = trial.patient_standstill(stuck)
-  running = Map.of(state, pin => (pin.service, pin.release))
-  causes = waits.map(wait => wait.cause(fleet))
-  by_callee = causes.group_by(cause => cause.callee.service)
-  leaders = callers_in(deadlocks.cycle_in(state, waits), causes)
-  callers = Set.of(stuck.filter(service => {
-    fleet.services[service].callees().any(callee => callee != service and running.has(callee))
-  }))
-
-  gaps.max_by(gap => {
-    rejections = by_callee.get(gap.service) else []
-    is_asked_for = asked_gaps.is_asked_for(fleet, rejections, gap)
-    distance = (gap.release - running[gap.service]).abs()
-    is_leader = rejections.is_empty() or leaders.has(gap.service)
-    role = (callers.has(gap.service), rejections.is_empty(), is_asked_for, is_leader)
-    (role, -distance, pairs[gap.service])
-  }) else panic("a group with a bridge in every stretch isn't stuck")
-}
-
-// The deadlocks between this service and just one of the others.
-fn stuck_pairs(clashes: Clashes, others: [Int], service: Int) -> List<Deadlock> {
-  var known = List<DeadEnd>()
-  clashes.neighbors[service].keys()
-    .filter(neighbor => others.has(neighbor))
-    .filter_map(neighbor => deadlocks.find(clashes, [service, neighbor], edit known))
-    .filter(deadlock => deadlock.state.size == 2)
 }

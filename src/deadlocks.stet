@@ -52,6 +52,15 @@ pub fn stuck_group(clashes: Clashes, services: [Int], edit known: List<DeadEnd>)
   members
 }
 
+// The deadlocks between this service and just one of the others.
+pub fn stuck_pairs(clashes: Clashes, others: [Int], service: Int) -> List<Deadlock> {
+  var known = List<DeadEnd>()
+  clashes.neighbors[service].keys()
+    .filter(neighbor => others.has(neighbor))
+    .filter_map(neighbor => find(clashes, [service, neighbor], edit known))
+    .filter(deadlock => deadlock.state.size == 2)
+}
+
 // The deadlock of a stuck group. If its waits form no cycle, a service may just have finished too
 // soon, so the members are patient for as long as any of them can move.
 pub fn among(clashes: Clashes, members: [Int]) -> Deadlock {
