@@ -1,21 +1,117 @@
 # rollout
 
-Orders service upgrades so that every mix of versions along the way is supported, including the
-time when old and new copies of a service are both live. If there's no such order, it shows the
-cycles, and says what bridge releases would have to support.
+`rollout` is a command for release engineers who have to upgrade a group of services that depend on
+one another. You list each service's releases, and the versions of other services that each release
+works with. It prints an order of upgrades in which every mix of versions along the way is
+supported, including the time when old and new copies of a service are both live.
 
-    stet build -o tmp/rollout
-    tmp/rollout FILE    # or - for standard input
-    tmp/rollout --avoid api@2.5 FILE
+If there's no such order, it shows which services wait for each other. It then says what a *bridge
+release*, an extra version that works with both old and new neighbors, would have to support.
 
-It exits with 0 for a safe order, 1 if there's none, 2 for bad input, and 3 if output was lost.
+## Planning a rollout
 
+This file is examples/shop.rollout:
+
+    # api has to stop at 2.5, its only release that works with both versions of db.
+
+    service web from 1.8 to 2.0
+      release 1.8
+        calls api 2.x
+      release 2.0
+        calls api >=2.5 <4
+
+    service api from 2.3 to 3.0
+      release 2.3
+        calls db 14.x
+        calls auth 5.x
+      release 2.4
+        calls db 14.x
+        calls auth 5.x
+      release 2.5
+        calls db 14.x || 15.x
+        calls auth 5.x
+      release 3.0
+        calls db 15.x
+        calls auth >=5.1
+
+    service db from 14.9 to 15.2
+      release 14.9
+      release 15.2
+
+    service auth at 5.1
+      release 5.1
+
+Build the command, and then give it the file's name, or `-` to read standard input:
+
+    $ stet build -o tmp/rollout
     $ tmp/rollout examples/shop.rollout
     Safe order, 4 upgrades:
       1.  api  2.3 -> 2.5    (intermediate stop)
       2.  web  1.8 -> 2.0
       3.  db   14.9 -> 15.2
       4.  api  2.5 -> 3.0
+
+The command exits with 0 if there's a safe order, 1 if there's none, 2 for bad input, and 3 if its
+output was lost.
+
+**A call that's missing from all of a service's releases can't be noticed.** Nor can one that has a
+range in none of those from its current one to its target. The service is then taken not to make
+that call, and the order may break it.
+
+## The file
+
+A file has three kinds of line, and anything after a `#` is a comment:
+
+    service api from 2.3 to 3.0   # its current version and its target
+      release 2.3                 # list both of those, and any releases in between
+        calls db 14.x             # what this release works with in each service that it calls
+        calls api >=2 <4          # copies that talk to each other call their own service
+      release 3.0
+        calls db none             # this release doesn't call db
+        calls api >=2.3
+
+    service db at 14.9            # a service that isn't being upgraded
+      release 14.9
+
+Indentation is optional. **A release inherits nothing.** If any of a service's releases from its
+current one to its target gives a range for a service, its own included, then each of them needs a
+`calls` line for that service, with a range or `none`. Otherwise the file is refused. A `none` line
+obliges no other release, and nor does a release below the current one or above the target.
+
+A version is numbers joined by dots, and 2, 2.0 and 2.0.0 are the same one.
+
+| Range | Admits |
+|-|-|
+| `1.4` or `=1.4` | just 1.4, and not 1.4.1 |
+| `1.x`, `1.4.x` | any version that begins that way |
+| `>=1.2 <3` | what meets all the bounds. There are also `>` and `<=`, and `<=2` excludes 2.1 |
+| `1.x \|\| 3.x` | either |
+| `*` | anything |
+
+## When there's no safe order
+
+The services in examples/stuck.rollout have none:
+
+    # orders and billing change their protocol together, so neither can go first.
+
+    service web from 7.0 to 7.1
+      release 7.0
+        calls orders >=1 <3
+      release 7.1
+        calls orders 2.x
+
+    service orders from 1.4.0 to 2.0.0
+      release 1.4.0
+        calls billing 3.x
+      release 2.0.0
+        calls billing 4.x
+
+    service billing from 3.2 to 4.0
+      release 3.2
+      release 4.0
+
+The report shows the cycle, the bridge that would break it, and the order to follow once that's
+built:
 
     $ tmp/rollout examples/stuck.rollout
     No safe order exists among the listed releases.
@@ -39,50 +135,21 @@ It exits with 0 for a safe order, 1 if there's none, 2 for bad input, and 3 if o
       4.  web      7.0 -> 7.1
 
 If a caller's range doesn't admit the bridge, the advice prefers another order, an extra stop, or
-wider ranges on a bridge. If none of those is enough, it says how to widen the caller's range. Do
-that only once the bridge really serves that caller. A range that's widened for several bridges
-gains them one at a time, so follow the advice from the top.
+wider ranges on a bridge. If none of those is enough, it says how to *widen* the caller's range, by
+adding the bridge's number to it. Do that only once the bridge really serves that caller. A range
+that's widened for several bridges gains them one at a time, so follow the advice from the top.
 
-A bridge is asked to call only the versions that no order can do without, given the rest of the
-advice. The advice needn't have the fewest bridges or upgrades, or the best of all possible places.
-No bridge is added only to spare a widening, even that of a required release.
+The advice is trimmed, so that a bridge is asked to call only the versions that no order can do
+without, given the rest of the advice. An answer needn't have the fewest bridges or upgrades, or the
+best of all possible places for a bridge. No bridge is added only to spare a widening, even that of
+a required release.
 
-**One bound limits that trimming.** Each search for an order without one widening, or without one
-version that a bridge calls, is given up once it has considered a million upgrades at its dead ends.
-That widening or version then stays, though it may not be needed. The bound is a count and not a
-time, so a file always gets the same answer. Fleets of a dozen services can reach it, but rarely do.
-
-## The file
-
-    service api from 2.3 to 3.0   # its current version and its target
-      release 2.3                 # list both of those, and any releases in between
-        calls db 14.x             # what this release works with in each service that it calls
-        calls api >=2 <4          # copies that talk to each other call their own service
-      release 3.0
-        calls db none             # this release doesn't call db
-        calls api >=2.3
-
-    service db at 14.9            # a service that isn't being upgraded
-      release 14.9
-
-Indentation is optional. **A release inherits nothing.** If any of a service's releases from its
-current one to its target gives a range for a service, its own included, then each of them needs a
-`calls` line for that service, with a range or `none`. Otherwise the file is refused. A `none` line
-obliges no other release, and nor does a release below the current one or above the target.
-
-**A call that's missing from all of a service's releases can't be noticed.** Nor can one that has a
-range in none of those from its current one to its target. The service is then taken not to make
-that call, and the order may break it.
-
-A version is numbers joined by dots, and 2, 2.0 and 2.0.0 are the same one.
-
-| Range | Admits |
-|-|-|
-| `1.4` or `=1.4` | just 1.4, and not 1.4.1 |
-| `1.x`, `1.4.x` | any version that begins that way |
-| `>=1.2 <3` | what meets all the bounds. There are also `>` and `<=`, and `<=2` excludes 2.1 |
-| `1.x \|\| 3.x` | either |
-| `*` | anything |
+**One bound limits that trimming.** The command searches for an order without each widening, and
+without each version that a bridge calls. A search can run into dead ends, which are mixes of
+versions from which the targets can't be reached, and it considers the upgrades that might lead out
+of each. Once it has considered a million, it's given up. That widening or version then stays,
+though it may not be needed. The bound is a count and not a time, so a file always gets the same
+answer. Fleets of a dozen services can reach it, but rarely do.
 
 ## Required releases
 
@@ -104,10 +171,11 @@ finished blocks a required release, the waits may form no cycle, and the report 
 
     Blocked: api waits for db, which is at its target
 
-Before it says that, it chooses the stop again by one rule: for as long as anything else can move,
-no service goes past the last of its releases that a neighbor's required release works with, until
-that one has run. The rule doesn't look at the intermediate stops on the way there. If a service
-goes too far for one of those, `Blocked:` can still hide a cycle. The bridges don't depend on it.
+Before it says that, it works out again where the upgrades get stuck, by one rule: for as long as
+anything else can move, no service goes past the last of its releases that a neighbor's required
+release works with, until that one has run. The rule doesn't look at the intermediate stops on the
+way there. If a service goes too far for one of those, `Blocked:` can still hide a cycle. The
+bridges don't depend on it.
 
 ## Avoiding a release
 
@@ -171,71 +239,46 @@ The proofs start from the services as they were read, and stop at the answer bef
 words. They don't rule out a panic. The rest is only tested, mostly on thousands of random files,
 against a separate reader and a brute-force model:
 
-- Reading the file: that no line is skipped, that a refusal names a bad line, that a valid range is
-  accepted, that each mark is read, and that each service's list runs in order from its current
-  release to its target.
-- That a misspelled first word is blamed on its own line.
-- That a file is refused once a left-out call is found, and only after any other mistake.
-- The words that are printed. The tests read back the unsupported calls, the cycles and the advice,
-  make the advised edits, and replay the printed order, with bridges or without. They also check
-  that the edited file is accepted.
-- That the search ends, with an answer that passes its checks.
-- That the services shown as stuck are, and that each has a part in it. That a group is shown once,
-  with a real cycle, or with a `Blocked:` line if its waits form none.
-- That a release that's said to be blocked can't run in any order, if there are two services,
-  neither calls itself, and the one that has finished lists no release between its ends.
-- That of two services, where only one calls the other and neither calls itself, the caller gets
-  the bridges if that works. So does the caller in a cycle that takes one bridge, if no services
+- The file is read in full, or refused with a line that's at fault.
+- The search ends with an answer that passes its checks, and its order has no stop that could be
+  skipped while the other upgrades stay as they are.
+- The printed words are true, including which services are stuck and why. The tests read the report
+  back, make the advised edits, and replay the order.
+- The advice has no bridge, widening or call that could be left out, and no other number for a
+  bridge would suit more of its callers. These files are too small to reach the bound on trimming.
+- A bridge goes to a caller where that works. This is tested for two services of which only one
+  calls the other and neither calls itself, and for a cycle that takes one bridge, if no services
   call each other in a circle.
-- That a required release that needs an unlisted version gets a bridge with that number, if one of
-  that service's bridges could be moved there and no other required release asks for it.
-- That no bridge could be left out, that each is asked to support just what's live beside it, and
-  that no other number would suit more of its callers.
-- That no version that's added to a listed release's range could be left out, given the same bridges
-  and the other widenings, whatever the bridges then call.
-- That no version that a bridge has to call could be left out, given the rest of the advice. The
-  files in these two tests are too small to reach the bound on trimming.
-- That no stop could be skipped while the other upgrades stay as they are.
-- That avoiding releases leaves the others in order, and gives the same report as deleting them,
-  apart from the two differences in bridges above. That no order runs an avoided release from
-  outside the rollout.
-- Which `--avoid` values are accepted, and which refusal is reported, on fixed cases.
-- The exit codes, on fixed cases. Those for 3 are a closed pipe and a full disk.
+- A required release gets a bridge with the unlisted version that it needs. This is tested where a
+  bridge could be moved there, and no other required release asks for it.
+- A release that's said to be blocked can't run in any order. This is tested for two services, if
+  neither calls itself and the one that has finished lists no release between its ends.
+- Avoiding releases gives the same report as deleting them, apart from the two differences above.
+- The exit codes, and which `--avoid` values are refused, are tested only on fixed cases.
 
 ## Speed
 
-1,000 services with ten releases and five calls each get a safe order in a second or two. Working
-out bridges takes longer, and nothing is printed until it's done:
+A safe order is usually quick to find. Working out bridges takes longer, and nothing is printed
+until it's done. `--avoid` takes about as long as deleting those releases would.
 
-| Stuck fleet | Time |
+| Fleet | Time |
 |-|-|
+| 1,000 services with ten releases and five calls each, which have a safe order | 1 or 2 seconds |
 | 200 services with up to ten releases, of which 70 need bridges | 1 to 4 seconds |
-| 300 services that each need a bridge to one database | 1 or 2 seconds |
-| 1,000 services that each need one | 20 to 90 seconds |
+| 200 stuck services with up to ten releases, of which a quarter are required | 1 to 25 seconds |
+| 1,000 services that each need a bridge to one database | 20 to 90 seconds |
 | 1,000 services with ten releases, which all wait in one cycle | 45 seconds |
-| 20 services with 100 releases, which all wait in one cycle | 10 seconds |
-| 10 services with 300 releases, likewise | 2 minutes |
+| 10 services with 300 releases, which all wait in one cycle | 2 minutes |
 
-These have 200 services with up to ten releases, of which a quarter are required:
+**Apart from trimming, the search never gives up, and its worst case is exponential.** That shows
+when many ranges have holes, or newer releases drop support for newer neighbors, and required
+releases make it worse. 300 services with a hole in up to a fifth of their ranges took 30 seconds.
+200 stuck services with required releases and narrow ranges on three to five random neighbors took
+40 seconds, or were stopped after 100. With ranges drawn at random, fleets of as few as 20 services
+with up to 30 releases were stopped after two minutes.
 
-| Fleet with required releases | Time |
-|-|-|
-| Five calls each, with a safe order | 0.2 seconds |
-| Five releases and two calls each that have to match exactly, which takes 224 bridges | 1 second |
-| Five calls each, which all wait in one cycle, and take 15 bridges | 3 seconds |
-| Three calls each, with ranges of mixed widths, which take 125 to 200 bridges | 5 to 25 seconds |
-| All tied to one database's major version, which takes 585 bridges | 8 seconds |
-| Five calls each that have to match exactly, which takes 493 bridges | 12 seconds |
-| All tied to one database, and waiting in a cycle too | 20 seconds |
+## Changing the program
 
-Required releases make the hard cases below harder. Stuck fleets of that size with narrow ranges on
-three to five random neighbors, in which newer releases often drop newer neighbors, took 40 seconds,
-or were stopped after 100.
-
-With `--avoid`, a plan takes about as long as it would with those releases deleted. Avoiding 8,000
-releases of 1,000 services adds about a tenth of a second.
-
-The search for a safe order never gives up, and its worst case is exponential. That shows when many
-ranges have holes, or newer releases drop support for newer neighbors. 300 services with a hole in
-up to a fifth of their ranges took 30 seconds. With ranges drawn at random, fleets of as few as 20
-services with up to 30 releases were stopped after two minutes.
+Start at src/planner.stet, which calls each stage in turn. The tests of a rule are in the .tests
+file beside the module that has it, and NOTES.md lists the rules that this page leaves out. A change
+has to pass `stet prove --thorough` and `stet test --thorough --scripts`.
